@@ -1,0 +1,17 @@
+// The made-up office: its rooms, and who is in them.
+
+pub type Room = lobby | office | meeting | corner | server
+
+// How many people are in the room at this time of day. Every day is a working day.
+pub table usual_people(room: Room, hour: Int) -> Int {
+  :lobby   | 8 or 12 or 17     => 5
+  :lobby   | 7..=18            => 1
+  :office  | 8 or 12 or 17     => 6
+  :office  | 9..=16            => 14
+  :meeting | 10 or 14 or 15    => 12
+  :corner  | 9..=11 or 13..=17 => 2
+  _        | _                 => 0
+}
+
+expect Room.all.all(room => usual_people(room, 3) == 0)
+expect usual_people(:meeting, 10) == 12

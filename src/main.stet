@@ -1,0 +1,87 @@
+// air-handler --port PORT [--speed N]
+//
+// A simulated ventilation unit, served over UDP. It listens only on this machine, since nobody
+// signs in, and a forged sender could aim its replies at someone else.
+import cli
+import io
+import net
+import serving
+import shared_state
+import tasks
+import ./protocol
+import ./state { Shared }
+
+const host: Host = "127.0.0.1"
+const tick = 100ms
+
+// After a stall the simulation catches up over several ticks, so that requests are still answered.
+const max_seconds_per_tick = 3600
+
+type Speed = Int where 1 <= it <= 3600
+
+// Simulates an office's ventilation unit, and serves its points over UDP.
+data Options is cli.Cli {
+  port: net.Port,    // where to listen, on this machine
+  speed: Speed = 1,  // simulated seconds in each real second
+}
+
+data Datagram { sender: net.Peer, bytes: List<u8> }
+
+fn next_datagram(socket: net.Socket) -> tasks.Next<Datagram> {
+  var bytes = List<u8>()
+  match Udp.receive(socket, edit bytes, protocol.max_request_size) {
+    :ok(_, sender) => :ok(Datagram { sender, bytes })
+    :refused | :timed_out => :not_yet
+    :closed | :canceled | :malformed => :done
+  }
+}
+
+fn answer(socket: net.Socket, datagram: Datagram) {
+  request = protocol.parse_request(datagram.bytes) else return
+  reply = {
+    command = request.command()
+    request.accept(shared_state.change(Shared, (state, _) => state.carry_out(command)))
+  } catch refusal {
+    request.refuse(refusal)
+  }
+
+  _ = Udp.reply(socket, datagram.sender, reply)  // If this is lost, the caller asks again.
+}
+
+// Returns true if it was canceled, and false if the socket failed.
+fn answer_requests(socket: net.Socket) -> Bool {
+  tasks.workers<Datagram>(
+    limits: tasks.request_limits,
+    () => next_datagram(socket),
+    datagram => answer(socket, datagram),
+  )
+  tasks.is_canceled()
+}
+
+// Keeps the simulation in step with the real clock, until it's canceled.
+fn keep_time(speed: Speed) {
+  started = Clock.monotonic()
+  var simulated = 0
+  while tasks.sleep(tick) is :woke {
+    due = ((Clock.monotonic() - started) * speed).seconds()
+    seconds = min(due - simulated, max_seconds_per_tick)
+    shared_state.change(Shared, (state, _) => state.run(seconds))
+    simulated += seconds
+  }
+}
+
+fn serve(socket: net.Socket, speed: Speed) -> Bool {
+  with Shared = state.new() {
+    tasks.cancel_when(() => answer_requests(socket), () => keep_time(speed))
+  }
+}
+
+fn main() -> u8 {
+  Options { port, speed } = cli.read<Options>("air-handler") catch e { return cli.report(e) }
+  _serving = serving.begin()
+  socket = net.listen_udp(host, port) catch e { return io.report(2, "air-handler: {e}") }
+  Console.line("ready")
+  was_told_to_stop =
+    tasks.cancel_when(() => serve(socket, speed), () => { _ = Signal.wait_for_term() })
+  if was_told_to_stop { 0 } else { io.report(1, "air-handler: the socket failed") }
+}

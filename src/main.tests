@@ -1,0 +1,62 @@
+// These tests run the real main on a simulated network and clock.
+import server/scenarios { checkpoint, send_sigterm, udp_connect_to, wait, write_bytes }
+
+with scenarios
+
+fn with_server(speed: Int, scenario: fn()) {
+  scenarios.run(main, settings: ["--port", "8090", "--speed", "{speed}"], () => {
+    for client in ["ann", "bo", "cy"] { udp_connect_to(client, 8090) }
+    scenario()
+  })
+}
+
+// Sends a datagram, unless it's empty, and returns the next one to arrive, or "" if none does.
+fn send(client: Str, request: [u8], limit: Duration = 200ms) -> Text {
+  write_bytes(client, request, limit).bytes().utf8_lossy()
+}
+
+fn ask(request: [u8]) -> Text { send("ann", request) }
+
+fn value_of(label: Str) -> Int {
+  reply = ask("read {label}")
+  reply.trim().strip_prefix("ok {label}=")?.to_int() else panic("the reply is a reading")
+}
+
+test "points are read by name, and a reply repeats its request's tag" {
+  with_server(1, () => {
+    expect ask("read office.people lobby.people\n") == "ok office.people=6 lobby.people=5\n"
+    expect ask("41 read outdoor.temp") == "41 ok outdoor.temp=124\n"
+    expect ask("read").starts_with("ok clock.seconds=28800 ")
+  })
+}
+
+test "a bad request is told what's wrong" {
+  with_server(1, () => {
+    expect ask("7 read attic.temp") == "7 error unknown_point there's no point with that name\n"
+    expect ask("dance").starts_with("error bad_request ")
+    expect ask("7").starts_with("7 error bad_request ")
+  })
+}
+
+test "replies, blanks and binary datagrams get no reply" {
+  with_server(1, () => {
+    for text in ["ok", "7 error bad_request no", " \n", "\0read"] { expect ask(text) == "" }
+    expect ask([0xff, 0xfe]) == ""
+  })
+}
+
+test "simulated time passes at the chosen speed" {
+  with_server(60, () => {
+    before = value_of("clock.seconds")
+    wait(10s)
+    expect 600 <= value_of("clock.seconds") - before <= 612  // Asking takes up to 200 ms.
+  })
+}
+
+test "a shutdown is prompt" {
+  with_server(1, () => {
+    since = checkpoint()
+    send_sigterm()
+    expect since.exit_codes() == [0] and checkpoint().at - since.at < 1000
+  })
+}

@@ -1,0 +1,15 @@
+// The whole-number quantities that sensors read and commands set.
+
+// Tenths of a degree Celsius.
+pub type Temperature = Int where -1000 <= it <= 2000
+
+pub fn celsius(temperature: Temperature) -> F64 { F64(temperature) / 10.0 }
+
+// What a thermometer shows for `degrees` Celsius.
+pub fn thermometer(degrees: F64) -> Temperature {
+  Temperature.of(whole(degrees * 10.0)) else panic("nothing in the building gets that hot or cold")
+}
+
+pub fn whole(amount: F64) -> Int {
+  amount.round().to_int() else panic("the simulation's numbers are finite")
+}

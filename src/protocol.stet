@@ -1,0 +1,49 @@
+// The text of requests and replies. README.md describes the protocol.
+import ./points { Point }
+import ./refusal { Refusal }
+
+// This has room to read every point by name.
+pub const max_request_size = 4096
+
+// The words that the server's own datagrams begin with.
+const server_words: List<Text> = ["ok", "error"]
+
+// A caller may put a number first, which the reply repeats.
+pub data Request { tag: u64?, words: List<Text> }
+
+pub type Command = | read(List<Point>)
+
+// Returns none for a datagram that gets no reply: one that isn't text, or that is itself a reply.
+// Two servers that refused each other's refusals would never stop.
+pub fn parse_request(datagram: [u8]) -> Request? {
+  if not datagram.all(byte => byte is ' '..='~' or byte.is_space()) { return none }
+  var words = (try datagram.utf8()).words().map(word => Text(word))
+  tag = (try words.first()).to_u64()
+  if tag is not none { _ = words.remove(0) }
+  if words.first() is some(verb) and server_words.has(verb) { return none }
+  Request { tag, words }
+}
+
+pub fn Request.command(self) -> Command fails Refusal {
+  match @words {
+    ["read"] => :read(points.all)
+    ["read", ..] => :read(@words[1..].map(label => parse_point(label)))
+    else => fail :bad_request
+  }
+}
+
+fn parse_point(label: Str) -> Point fails Refusal { points.find(label) else fail :unknown_point }
+
+pub fn Request.accept(self, answer: Str) -> Text {
+  @reply(if answer.is_empty() { "ok" } else { "ok {answer}" })
+}
+
+pub fn Request.refuse(self, refusal: Refusal) -> Text {
+  @reply("error {refusal.name} {refusal.explanation}")
+}
+
+fn Request.reply(self, text: Str) -> Text {
+  if @tag is some(tag) { "{tag} {text}\n" } else { "{text}\n" }
+}
+
+pub fn reading(point: Point, value: Int) -> Text { "{point.label()}={value}" }
