@@ -1,4 +1,5 @@
 // These tests run the real main on a simulated network and clock.
+import tasks
 import server/scenarios { checkpoint, send_sigterm, udp_connect_to, wait, write_bytes }
 
 with scenarios
@@ -42,6 +43,51 @@ test "replies, blanks and binary datagrams get no reply" {
   with_server(1, () => {
     for text in ["ok", "7 error bad_request no", " \n", "\0read"] { expect ask(text) == "" }
     expect ask([0xff, 0xfe]) == ""
+  })
+}
+
+test "points lists each point's measure, and the range of those that can be set" {
+  with_server(1, () => {
+    expect ask("points").starts_with("ok clock.seconds:seconds outdoor.mean:tenths_c:-400..500 ")
+  })
+}
+
+test "a value that's set holds for every caller until it's released" {
+  with_server(1, () => {
+    expect ask("set meeting.people 30") == "ok\n"
+    expect ask("set outdoor.mean -60") == "ok\n"
+    expect send("bo", "read meeting.people outdoor.temp")
+      == "ok meeting.people=30 outdoor.temp=-76\n"
+    expect ask("overrides") == "ok outdoor.mean=-60 meeting.people=30\n"
+    expect ask("release meeting.people") == "ok\n"
+    expect value_of("meeting.people") == 0
+    expect ask("overrides") == "ok outdoor.mean=-60\n"
+  })
+}
+
+test "a refused write changes nothing" {
+  with_server(1, () => {
+    expect ask("set lobby.people 50") == "ok\n"
+    expect ask("set lobby.people 51").starts_with("error out_of_range ")
+    expect ask("set lobby.people -1").starts_with("error out_of_range ")
+    expect ask("set lobby.people 2.5").starts_with("error bad_number ")
+    expect ask("set lobby.people 99999999999999999999").starts_with("error bad_number ")
+    expect ask("set lobby.people").starts_with("error bad_request ")
+    expect ask("set clock.seconds 0").starts_with("error read_only ")
+    expect ask("release clock.seconds").starts_with("error read_only ")
+    expect ask("overrides") == "ok lobby.people=50\n"
+  })
+}
+
+test "callers that write at once lose none of each other's writes" {
+  with_server(3600, () => {
+    writes = [("ann", "lobby"), ("bo", "office"), ("cy", "corner")]
+    replies = simulate(
+      only: [],
+      () => tasks.map(writes, ((client, room)) => send(client, "set {room}.people 9")),
+    )
+    expect replies == ["ok\n", "ok\n", "ok\n"]
+    expect ask("overrides") == "ok lobby.people=9 office.people=9 corner.people=9\n"
   })
 }
 

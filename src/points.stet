@@ -1,12 +1,22 @@
 // The named points that callers see. Every point's value is a whole number.
 import ./building { Room }
 
-pub table UnitPoint | label: Str {
-  clock             | "clock.seconds"
-  outdoor_temp      | "outdoor.temp"
+pub type Measure = seconds | tenths_c | people
+
+// The values that a caller may set a point to. A point without a range is read-only.
+pub data Range { low: Int, high: Int }
+
+const weather_range = Range { low: -400, high: 500 }
+
+pub table UnitPoint | label: Str      | measure: Measure | range: Range? {
+  clock             | "clock.seconds" | :seconds         | none
+  outdoor_mean      | "outdoor.mean"  | :tenths_c        | weather_range
+  outdoor_temp      | "outdoor.temp"  | :tenths_c        | weather_range
 }
 
-pub type RoomPoint = people
+pub table RoomPoint | measure: Measure | range: Range? {
+  people            | :people          | Range { low: 0, high: 50 }
+}
 
 pub type Point = unit(UnitPoint) | room(Room, RoomPoint)
 
@@ -19,6 +29,20 @@ pub fn Point.label(self) -> Text {
   match self {
     :unit(point) => point.label
     :room(room, point) => "{room.name}.{point.name}"
+  }
+}
+
+pub fn Point.measure(self) -> Measure {
+  match self {
+    :unit(point) => point.measure
+    :room(_, point) => point.measure
+  }
+}
+
+pub fn Point.range(self) -> Range? {
+  match self {
+    :unit(point) => point.range
+    :room(_, point) => point.range
   }
 }
 

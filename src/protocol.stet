@@ -11,7 +11,7 @@ const server_words: List<Text> = ["ok", "error"]
 // A caller may put a number first, which the reply repeats.
 pub data Request { tag: u64?, words: List<Text> }
 
-pub type Command = | read(List<Point>)
+pub type Command = points | read(List<Point>) | set(Point, value: Int) | release(Point) | overrides
 
 // Returns none for a datagram that gets no reply: one that isn't text, or that is itself a reply.
 // Two servers that refused each other's refusals would never stop.
@@ -26,8 +26,12 @@ pub fn parse_request(datagram: [u8]) -> Request? {
 
 pub fn Request.command(self) -> Command fails Refusal {
   match @words {
+    ["points"] => :points
     ["read"] => :read(points.all)
     ["read", ..] => :read(@words[1..].map(label => parse_point(label)))
+    ["set", label, value] => :set(parse_point(label), value.to_int() else fail :bad_number)
+    ["release", label] => :release(parse_point(label))
+    ["overrides"] => :overrides
     else => fail :bad_request
   }
 }
@@ -47,3 +51,8 @@ fn Request.reply(self, text: Str) -> Text {
 }
 
 pub fn reading(point: Point, value: Int) -> Text { "{point.label()}={value}" }
+
+pub fn description(point: Point) -> Text {
+  text = "{point.label()}:{point.measure().name}"
+  if point.range() is some(range) { "{text}:{range.low}..{range.high}" } else { text }
+}

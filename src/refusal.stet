@@ -2,5 +2,8 @@
 
 pub table Refusal | explanation: Str {
   bad_request     | "that isn't a command, or it has the wrong arguments"
+  bad_number      | "that has to be a whole number"
   unknown_point   | "there's no point with that name"
+  read_only       | "that point can't be set"
+  out_of_range    | "that value is outside the range that `points` lists"
 }

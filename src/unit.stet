@@ -1,6 +1,7 @@
 // The whole simulation, which moves on a second at a time.
 import ./building { Room }
 import ./measures { Temperature }
+import ./overrides { Overrides }
 import ./points { Point, RoomPoint, UnitPoint }
 import ./weather
 
@@ -8,6 +9,7 @@ const seconds_per_hour = 3600
 const seconds_per_day = 24 * seconds_per_hour
 
 pub type Unit {
+  pub overrides: Overrides = Overrides.new(),
   seconds: Int = 8 * seconds_per_hour,  // since the first day's midnight
 }
 
@@ -25,12 +27,18 @@ fn Unit.step(edit self) { @seconds += 1 }
 
 fn Unit.hour(self) -> F64 { F64(@seconds % seconds_per_day) / F64(seconds_per_hour) }
 
+fn Unit.outdoor_mean(self) -> Temperature {
+  Temperature(@overrides.get(:unit(:outdoor_mean)) else weather.usual_mean)
+}
+
 fn Unit.outdoor_temperature(self) -> Temperature {
-  weather.outdoor_temperature(weather.usual_mean, @hour())
+  usual = weather.outdoor_temperature(@outdoor_mean(), @hour())
+  Temperature(@overrides.get(:unit(:outdoor_temp)) else usual)
 }
 
 fn Unit.people(self, room: Room) -> Int {
-  building.usual_people(room, @seconds % seconds_per_day / seconds_per_hour)
+  usual = building.usual_people(room, @seconds % seconds_per_day / seconds_per_hour)
+  @overrides.get(:room(room, :people)) else usual
 }
 
 // ## Points
@@ -45,6 +53,7 @@ pub fn Unit.value(self, point: Point) -> Int {
 fn Unit.unit_value(self, point: UnitPoint) -> Int {
   match point {
     :clock => @seconds
+    :outdoor_mean => @outdoor_mean()
     :outdoor_temp => @outdoor_temperature()
   }
 }
