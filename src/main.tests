@@ -91,6 +91,24 @@ test "callers that write at once lose none of each other's writes" {
   })
 }
 
+test "a fan that's commanded on stays off while every damper is shut" {
+  with_server(60, () => {
+    expect ask("set fan.speed 100") == "ok\n"
+    for room in ["lobby", "office", "meeting", "corner", "server"] {
+      expect ask("set {room}.damper 0") == "ok\n"
+    }
+
+    wait(2s)
+    expect ask("read fan.speed fan.flow fan.pressure")
+      == "ok fan.speed=0 fan.flow=0 fan.pressure=0\n"
+
+    expect ask("set corner.damper 100") == "ok\n"
+    wait(2s)
+    expect ask("read fan.speed fan.flow corner.flow")
+      == "ok fan.speed=100 fan.flow=273 corner.flow=273\n"
+  })
+}
+
 test "simulated time passes at the chosen speed" {
   with_server(60, () => {
     before = value_of("clock.seconds")

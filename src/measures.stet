@@ -1,7 +1,11 @@
 // The whole-number quantities that sensors read and commands set.
 
+pub type Percent = Int where 0 <= it <= 100
+
 // Tenths of a degree Celsius.
 pub type Temperature = Int where -1000 <= it <= 2000
+
+pub fn fraction(percent: Percent) -> F64 { F64(percent) / 100.0 }
 
 pub fn celsius(temperature: Temperature) -> F64 { F64(temperature) / 10.0 }
 

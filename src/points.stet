@@ -1,21 +1,31 @@
 // The named points that callers see. Every point's value is a whole number.
 import ./building { Room }
 
-pub type Measure = seconds | tenths_c | people
+pub type Measure = seconds | tenths_c | people | percent | liters_per_second | pascals
 
 // The values that a caller may set a point to. A point without a range is read-only.
 pub data Range { low: Int, high: Int }
 
+const percent_range = Range { low: 0, high: 100 }
 const weather_range = Range { low: -400, high: 500 }
 
-pub table UnitPoint | label: Str      | measure: Measure | range: Range? {
-  clock             | "clock.seconds" | :seconds         | none
-  outdoor_mean      | "outdoor.mean"  | :tenths_c        | weather_range
-  outdoor_temp      | "outdoor.temp"  | :tenths_c        | weather_range
+pub table UnitPoint | label: Str       | measure: Measure   | range: Range? {
+  clock             | "clock.seconds"  | :seconds           | none
+  outdoor_mean      | "outdoor.mean"   | :tenths_c          | weather_range
+  outdoor_temp      | "outdoor.temp"   | :tenths_c          | weather_range
+  outdoor_damper    | "outdoor.damper" | :percent           | percent_range
+  heating_valve     | "heating.valve"  | :percent           | percent_range
+  cooling_valve     | "cooling.valve"  | :percent           | percent_range
+  fan_speed         | "fan.speed"      | :percent           | percent_range
+  fan_flow          | "fan.flow"       | :liters_per_second | none
+  fan_pressure      | "fan.pressure"   | :pascals           | none
 }
 
-pub table RoomPoint | measure: Measure | range: Range? {
-  people            | :people          | Range { low: 0, high: 50 }
+pub table RoomPoint | measure: Measure   | range: Range? {
+  people            | :people            | Range { low: 0, high: 50 }
+  damper            | :percent           | percent_range
+  reheat            | :percent           | percent_range
+  flow              | :liters_per_second | none
 }
 
 pub type Point = unit(UnitPoint) | room(Room, RoomPoint)

@@ -1,6 +1,8 @@
 // The whole simulation, which moves on a second at a time.
 import ./building { Room }
-import ./measures { Temperature }
+import ./ducts { Airflow }
+import ./equipment { Equipment, Positions }
+import ./measures { Percent, Temperature, whole }
 import ./overrides { Overrides }
 import ./points { Point, RoomPoint, UnitPoint }
 import ./weather
@@ -11,6 +13,7 @@ const seconds_per_day = 24 * seconds_per_hour
 pub type Unit {
   pub overrides: Overrides = Overrides.new(),
   seconds: Int = 8 * seconds_per_hour,  // since the first day's midnight
+  equipment: Equipment = Equipment.new(),
 }
 
 pub fn Unit.new() -> Unit { Unit {} }
@@ -21,7 +24,36 @@ pub fn Unit.run(edit self, seconds: Int) {
   for _ in 0..seconds { @step() }
 }
 
-fn Unit.step(edit self) { @seconds += 1 }
+fn Unit.step(edit self) {
+  usual = Positions { fan: 50, room_dampers: [50; building.room_count] }
+  @equipment.move_toward(@with_overrides(usual))
+  @seconds += 1
+}
+
+// ## Equipment
+
+fn Unit.with_overrides(self, planned: Positions) -> Positions {
+  Positions {
+    fan: @position(:unit(:fan_speed), planned.fan),
+    outdoor_damper: @position(:unit(:outdoor_damper), planned.outdoor_damper),
+    heating_valve: @position(:unit(:heating_valve), planned.heating_valve),
+    cooling_valve: @position(:unit(:cooling_valve), planned.cooling_valve),
+    room_dampers: building.per_room(
+      room => @position(:room(room, :damper), planned.room_dampers[Int(room)])
+    ),
+    reheat_valves: building.per_room(
+      room => @position(:room(room, :reheat), planned.reheat_valves[Int(room)])
+    ),
+  }
+}
+
+fn Unit.position(self, point: Point, planned: Percent) -> Percent {
+  Percent(@overrides.get(point) else planned)
+}
+
+fn Unit.airflow(self) -> Airflow {
+  ducts.divide(@equipment.positions.fan, @equipment.positions.room_dampers)
+}
 
 // ## Weather and people
 
@@ -55,11 +87,20 @@ fn Unit.unit_value(self, point: UnitPoint) -> Int {
     :clock => @seconds
     :outdoor_mean => @outdoor_mean()
     :outdoor_temp => @outdoor_temperature()
+    :outdoor_damper => @equipment.positions.outdoor_damper
+    :heating_valve => @equipment.positions.heating_valve
+    :cooling_valve => @equipment.positions.cooling_valve
+    :fan_speed => @equipment.positions.fan
+    :fan_flow => @airflow().rooms.sum(whole)  // so that the rooms' readings add up to it exactly
+    :fan_pressure => whole(@airflow().pressure)
   }
 }
 
 fn Unit.room_value(self, room: Room, point: RoomPoint) -> Int {
   match point {
     :people => @people(room)
+    :damper => @equipment.positions.room_dampers[Int(room)]
+    :reheat => @equipment.positions.reheat_valves[Int(room)]
+    :flow => whole(@airflow().rooms[Int(room)])
   }
 }
