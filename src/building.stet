@@ -1,13 +1,18 @@
 // The made-up office: its rooms, and who is in them.
 import arrays
 
-// `design_flow` is the air that a room's duct was sized for, in L/s.
-pub table Room | design_flow: F64 {
-  lobby        | 300.0
-  office       | 600.0
-  meeting      | 260.0
-  corner       | 160.0
-  server       | 220.0
+// - `volume`: in cubic meters.
+// - `design_flow`: the air that its duct was sized for, in L/s.
+// - `heat_loss`: through its walls and windows, in W/K.
+// - `appliances`: the heat from what's never switched off, in W.
+// - `sun` and `sunniest_hour`: the most heat that its windows let in, in W, and when.
+pub table Room | volume: F64 | design_flow: F64 | heat_loss: F64 | appliances: F64 | sun: F64
+    | sunniest_hour: F64 {
+  lobby   | 150.0 | 300.0 | 90.0  | 150.0 | 1200.0 | 9.5
+  office  | 400.0 | 600.0 | 160.0 | 700.0 | 2000.0 | 12.5
+  meeting | 90.0  | 260.0 | 40.0  | 100.0 | 300.0  | 12.5
+  corner  | 50.0  | 160.0 | 45.0  | 80.0  | 1000.0 | 15.5
+  server  | 30.0  | 220.0 | 25.0  | 800.0 | 0.0    | 12.0
 }
 
 pub const room_count = Room.all.size

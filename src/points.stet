@@ -1,7 +1,7 @@
 // The named points that callers see. Every point's value is a whole number.
 import ./building { Room }
 
-pub type Measure = seconds | tenths_c | people | percent | liters_per_second | pascals
+pub type Measure = seconds | tenths_c | people | percent | liters_per_second | pascals | ppm
 
 // The values that a caller may set a point to. A point without a range is read-only.
 pub data Range { low: Int, high: Int }
@@ -14,14 +14,20 @@ pub table UnitPoint | label: Str       | measure: Measure   | range: Range? {
   outdoor_mean      | "outdoor.mean"   | :tenths_c          | weather_range
   outdoor_temp      | "outdoor.temp"   | :tenths_c          | weather_range
   outdoor_damper    | "outdoor.damper" | :percent           | percent_range
+  return_temp       | "return.temp"    | :tenths_c          | none
+  return_co2        | "return.co2"     | :ppm               | none
+  mixed_temp        | "mixed.temp"     | :tenths_c          | none
   heating_valve     | "heating.valve"  | :percent           | percent_range
   cooling_valve     | "cooling.valve"  | :percent           | percent_range
+  supply_temp       | "supply.temp"    | :tenths_c          | none
   fan_speed         | "fan.speed"      | :percent           | percent_range
   fan_flow          | "fan.flow"       | :liters_per_second | none
   fan_pressure      | "fan.pressure"   | :pascals           | none
 }
 
 pub table RoomPoint | measure: Measure   | range: Range? {
+  temp              | :tenths_c          | none
+  co2               | :ppm               | none
   people            | :people            | Range { low: 0, high: 50 }
   damper            | :percent           | percent_range
   reheat            | :percent           | percent_range

@@ -1,10 +1,12 @@
 // The whole simulation, which moves on a second at a time.
-import ./building { Room }
+import ./air { Air, Stages }
+import ./building { PerRoom, Room }
 import ./ducts { Airflow }
 import ./equipment { Equipment, Positions }
-import ./measures { Percent, Temperature, whole }
+import ./measures { Percent, Temperature, thermometer, whole }
 import ./overrides { Overrides }
 import ./points { Point, RoomPoint, UnitPoint }
+import ./space { Influences, Space }
 import ./weather
 
 const seconds_per_hour = 3600
@@ -14,6 +16,7 @@ pub type Unit {
   pub overrides: Overrides = Overrides.new(),
   seconds: Int = 8 * seconds_per_hour,  // since the first day's midnight
   equipment: Equipment = Equipment.new(),
+  spaces: PerRoom<Space> = [Space {}; building.room_count],
 }
 
 pub fn Unit.new() -> Unit { Unit {} }
@@ -27,7 +30,35 @@ pub fn Unit.run(edit self, seconds: Int) {
 fn Unit.step(edit self) {
   usual = Positions { fan: 50, room_dampers: [50; building.room_count] }
   @equipment.move_toward(@with_overrides(usual))
+  @move_air()
   @seconds += 1
+}
+
+// ## Air
+
+fn Unit.airflow(self) -> Airflow {
+  ducts.divide(@equipment.positions.fan, @equipment.positions.room_dampers)
+}
+
+fn Unit.stages(self) -> Stages {
+  rooms = building.per_room(room => @spaces[Int(room)].air)
+  air.through_unit(rooms, @outdoor_air(), @equipment.positions, @airflow())
+}
+
+fn Unit.move_air(edit self) {
+  (outdoor, supply, airflow) = (@outdoor_air(), @stages().supply, @airflow())
+  for at, room in Room.all {
+    influences = Influences {
+      outdoor,
+      sun: weather.sun(room, @hour()),
+      people: @people(room),
+      supply,
+      flow: airflow.rooms[at],
+      reheat_valve: @equipment.positions.reheat_valves[at],
+    }
+
+    @spaces[at].step(room, influences)
+  }
 }
 
 // ## Equipment
@@ -51,10 +82,6 @@ fn Unit.position(self, point: Point, planned: Percent) -> Percent {
   Percent(@overrides.get(point) else planned)
 }
 
-fn Unit.airflow(self) -> Airflow {
-  ducts.divide(@equipment.positions.fan, @equipment.positions.room_dampers)
-}
-
 // ## Weather and people
 
 fn Unit.hour(self) -> F64 { F64(@seconds % seconds_per_day) / F64(seconds_per_hour) }
@@ -66,6 +93,10 @@ fn Unit.outdoor_mean(self) -> Temperature {
 fn Unit.outdoor_temperature(self) -> Temperature {
   usual = weather.outdoor_temperature(@outdoor_mean(), @hour())
   Temperature(@overrides.get(:unit(:outdoor_temp)) else usual)
+}
+
+fn Unit.outdoor_air(self) -> Air {
+  Air { temperature: measures.celsius(@outdoor_temperature()), co2: air.outdoor_co2 }
 }
 
 fn Unit.people(self, room: Room) -> Int {
@@ -88,8 +119,12 @@ fn Unit.unit_value(self, point: UnitPoint) -> Int {
     :outdoor_mean => @outdoor_mean()
     :outdoor_temp => @outdoor_temperature()
     :outdoor_damper => @equipment.positions.outdoor_damper
+    :return_temp => thermometer(@stages().returning.temperature)
+    :return_co2 => whole(@stages().returning.co2)
+    :mixed_temp => thermometer(@stages().mixed.temperature)
     :heating_valve => @equipment.positions.heating_valve
     :cooling_valve => @equipment.positions.cooling_valve
+    :supply_temp => thermometer(@stages().supply.temperature)
     :fan_speed => @equipment.positions.fan
     :fan_flow => @airflow().rooms.sum(whole)  // so that the rooms' readings add up to it exactly
     :fan_pressure => whole(@airflow().pressure)
@@ -98,6 +133,8 @@ fn Unit.unit_value(self, point: UnitPoint) -> Int {
 
 fn Unit.room_value(self, room: Room, point: RoomPoint) -> Int {
   match point {
+    :temp => thermometer(@spaces[Int(room)].air.temperature)
+    :co2 => whole(@spaces[Int(room)].air.co2)
     :people => @people(room)
     :damper => @equipment.positions.room_dampers[Int(room)]
     :reheat => @equipment.positions.reheat_valves[Int(room)]
