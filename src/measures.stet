@@ -7,6 +7,9 @@ pub type Temperature = Int where -1000 <= it <= 2000
 
 pub fn fraction(percent: Percent) -> F64 { F64(percent) / 100.0 }
 
+// Maps 0 to 100 onto `from` to 100.
+pub fn scale(percent: Percent, from: Percent) -> Percent { from + (100 - from) * percent / 100 }
+
 pub fn celsius(temperature: Temperature) -> F64 { F64(temperature) / 10.0 }
 
 // What a thermometer shows for `degrees` Celsius.

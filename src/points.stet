@@ -20,6 +20,7 @@ pub table UnitPoint | label: Str       | measure: Measure   | range: Range? {
   heating_valve     | "heating.valve"  | :percent           | percent_range
   cooling_valve     | "cooling.valve"  | :percent           | percent_range
   supply_temp       | "supply.temp"    | :tenths_c          | none
+  supply_target     | "supply.target"  | :tenths_c          | none
   fan_speed         | "fan.speed"      | :percent           | percent_range
   fan_flow          | "fan.flow"       | :liters_per_second | none
   fan_pressure      | "fan.pressure"   | :pascals           | none
@@ -27,8 +28,11 @@ pub table UnitPoint | label: Str       | measure: Measure   | range: Range? {
 
 pub table RoomPoint | measure: Measure   | range: Range? {
   temp              | :tenths_c          | none
+  target            | :tenths_c          | Range { low: 160, high: 280 }
   co2               | :ppm               | none
+  co2_limit         | :ppm               | Range { low: 750, high: 2000 }
   people            | :people            | Range { low: 0, high: 50 }
+  demand            | :percent           | none
   damper            | :percent           | percent_range
   reheat            | :percent           | percent_range
   flow              | :liters_per_second | none

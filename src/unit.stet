@@ -1,12 +1,14 @@
 // The whole simulation, which moves on a second at a time.
 import ./air { Air, Stages }
 import ./building { PerRoom, Room }
+import ./control { Plan, Readings }
 import ./ducts { Airflow }
 import ./equipment { Equipment, Positions }
 import ./measures { Percent, Temperature, thermometer, whole }
 import ./overrides { Overrides }
 import ./points { Point, RoomPoint, UnitPoint }
 import ./space { Influences, Space }
+import ./thermostat { Demand, Targets, Thermostat }
 import ./weather
 
 const seconds_per_hour = 3600
@@ -17,6 +19,7 @@ pub type Unit {
   seconds: Int = 8 * seconds_per_hour,  // since the first day's midnight
   equipment: Equipment = Equipment.new(),
   spaces: PerRoom<Space> = [Space {}; building.room_count],
+  thermostats: PerRoom<Thermostat> = [Thermostat.new(); building.room_count],
 }
 
 pub fn Unit.new() -> Unit { Unit {} }
@@ -28,9 +31,9 @@ pub fn Unit.run(edit self, seconds: Int) {
 }
 
 fn Unit.step(edit self) {
-  usual = Positions { fan: 50, room_dampers: [50; building.room_count] }
-  @equipment.move_toward(@with_overrides(usual))
+  @equipment.move_toward(@with_overrides(@plan().positions))
   @move_air()
+  for at, room in Room.all { @thermostats[at].step(@spaces[at].air, @targets(room)) }
   @seconds += 1
 }
 
@@ -61,7 +64,33 @@ fn Unit.move_air(edit self) {
   }
 }
 
-// ## Equipment
+// ## Control
+
+fn Unit.targets(self, room: Room) -> Targets {
+  usual = Targets {}
+  Targets {
+    temperature: Temperature(@overrides.get(:room(room, :target)) else usual.temperature),
+    co2_limit: @overrides.get(:room(room, :co2_limit)) else usual.co2_limit,
+  }
+}
+
+fn Unit.demand(self, room: Room) -> Demand {
+  @thermostats[Int(room)].demand(@spaces[Int(room)].air, @targets(room))
+}
+
+fn Unit.readings(self) -> Readings {
+  stages = @stages()
+  Readings {
+    outdoor: @outdoor_temperature(),
+    returning: thermometer(stages.returning.temperature),
+    mixed: thermometer(stages.mixed.temperature),
+    supply: thermometer(stages.supply.temperature),
+    positions: @equipment.positions,
+    demands: building.per_room(room => @demand(room)),
+  }
+}
+
+fn Unit.plan(self) -> Plan { control.plan(@readings()) }
 
 fn Unit.with_overrides(self, planned: Positions) -> Positions {
   Positions {
@@ -125,6 +154,7 @@ fn Unit.unit_value(self, point: UnitPoint) -> Int {
     :heating_valve => @equipment.positions.heating_valve
     :cooling_valve => @equipment.positions.cooling_valve
     :supply_temp => thermometer(@stages().supply.temperature)
+    :supply_target => @plan().supply_target
     :fan_speed => @equipment.positions.fan
     :fan_flow => @airflow().rooms.sum(whole)  // so that the rooms' readings add up to it exactly
     :fan_pressure => whole(@airflow().pressure)
@@ -134,8 +164,11 @@ fn Unit.unit_value(self, point: UnitPoint) -> Int {
 fn Unit.room_value(self, room: Room, point: RoomPoint) -> Int {
   match point {
     :temp => thermometer(@spaces[Int(room)].air.temperature)
+    :target => @targets(room).temperature
     :co2 => whole(@spaces[Int(room)].air.co2)
+    :co2_limit => @targets(room).co2_limit
     :people => @people(room)
+    :demand => @demand(room).level()
     :damper => @equipment.positions.room_dampers[Int(room)]
     :reheat => @equipment.positions.reheat_valves[Int(room)]
     :flow => whole(@airflow().rooms[Int(room)])

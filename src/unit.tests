@@ -38,3 +38,40 @@ test "air is mixed, then heated, then cooled" {
   unit.run_minutes(2)
   expect 60 < unit.get("supply.temp") < unit.get("mixed.temp") - 50
 }
+
+test "left alone, the unit keeps every room comfortable through a day of any season" {
+  var unit = unit_with([("outdoor.mean", each(-50, 50, 140, 240))])
+  for _ in 0..24 * 12 {
+    unit.run_minutes(5)
+    for room in Room.all {
+      expect (unit.get("{room.name}.temp") - 220).abs() <= 20
+      expect unit.get("{room.name}.co2") <= 1100
+    }
+  }
+}
+
+test "a room follows its target, and the others keep theirs" {
+  (moved, target) = (each(Room.all), each(200, 240))
+  var unit = unit_with([("{moved.name}.target", target)])
+  unit.run_minutes(110)
+  for room in Room.all {
+    expect (unit.get("{room.name}.temp") - unit.get("{room.name}.target")).abs() <= 6
+  }
+}
+
+test "air that's chilled for one room is reheated for another" {
+  var unit = unit_with([("outdoor.temp", 280), ("server.target", 180), ("corner.target", 250)])
+  unit.run_minutes(60)
+  expect unit.get("cooling.valve") > 0 and unit.get("heating.valve") == 0
+  expect unit.get("corner.reheat") > 0 and unit.get("server.reheat") == 0
+  expect (unit.get("supply.temp") - unit.get("supply.target")).abs() <= 5
+}
+
+test "a stale room gets more outdoor air, even on a hot day" {
+  var unit = unit_with([("outdoor.temp", 320), ("office.people", 0), ("lobby.people", 0)])
+  unit.run_minutes(30)
+  expect unit.get("outdoor.damper") == 10
+  unit.set("meeting.people", 12)
+  unit.run_minutes(30)
+  expect unit.get("outdoor.damper") > 40 and unit.get("meeting.co2") < 1000
+}

@@ -1,0 +1,87 @@
+// The unit's own sequence of operation: where it wants everything, given what the rooms ask for.
+//
+// Each room's damper and reheat follow that room's demand. The fan follows the greatest demand, the
+// supply temperature follows the greatest for cooling, and ventilation follows the stalest room. So
+// air that's cold enough for the hottest room is reheated for the others.
+import ./building { PerRoom }
+import ./equipment { Positions }
+import ./intake
+import ./measures { Percent, Temperature }
+import ./thermostat { Demand }
+
+const least_fan = 30
+const least_room_damper = 20
+
+const coldest_supply = 120
+const coldest_neutral_supply = 160
+
+// A coil is left alone while its air is this close to the target, so that its valve doesn't hunt.
+const supply_tolerance = 4
+
+pub data Readings {
+  outdoor: Temperature,
+  returning: Temperature,
+  mixed: Temperature,
+  supply: Temperature,
+  positions: Positions,
+  demands: PerRoom<Demand>,
+}
+
+pub data Plan { positions: Positions, supply_target: Temperature }
+
+// The temperature of air that has `share` percent from outdoors, times 100.
+spec fn mix(readings: Readings, share: Int) -> Int {
+  share * readings.outdoor + (100 - share) * readings.returning
+}
+
+pub fn plan(readings: Readings) -> Plan {
+  // The unit never mixes in so much cold air as to fall below 7 °C.
+  claim mix(readings, result.positions.outdoor_damper) >= 100 * min(readings.returning, 70)
+
+  // It never calls for both of its coils, nor for chilled water when no room wants cooling.
+  claim result.positions.heating_valve == 0 or result.positions.cooling_valve == 0
+  claim result.positions.cooling_valve == 0 or any demand in readings.demands { demand.cooling > 0 }
+
+  Readings { outdoor, returning, mixed, supply, positions: now, demands } = readings
+  cooling = greatest(demands, demand => demand.cooling)
+  supply_target = supply_target_for(cooling, returning)
+  var positions = Positions {
+    fan: measures.scale(greatest(demands, demand => demand.level()), from: least_fan),
+    room_dampers: building.per_room(
+      room => measures.scale(demands[Int(room)].level(), from: least_room_damper)
+    ),
+    reheat_valves: building.per_room(room => demands[Int(room)].heating),
+  }
+
+  // With no air moving, the intake and both coils stay shut.
+  if now.fan == 0 { return Plan { positions, supply_target } }
+
+  fresh_air = greatest(demands, demand => demand.fresh_air)
+  positions.outdoor_damper = intake.for_ventilation(fresh_air, outdoor, returning)
+  if mixed < supply_target - supply_tolerance {
+    positions.heating_valve = trim(now.heating_valve, shortfall: supply_target - supply)
+  } else if mixed > supply_target + supply_tolerance and cooling > 0 {
+    positions.cooling_valve = trim(now.cooling_valve, shortfall: supply - supply_target)
+  }
+
+  Plan { positions, supply_target }
+}
+
+fn greatest(demands: PerRoom<Demand>, part: fn(Demand) -> Percent) -> Percent {
+  var most: Percent = 0
+  for demand in demands { most = max(most, part(demand)) }
+  most
+}
+
+// With no call for cooling, the supply is as warm as the air that comes back.
+fn supply_target_for(cooling: Percent, returning: Temperature) -> Temperature {
+  neutral = max(returning, coldest_neutral_supply)
+  neutral - (neutral - coldest_supply) * cooling / 100
+}
+
+// Nudges a coil's valve, given how much more the coil has to do.
+fn trim(valve: Percent, shortfall: Int) -> Percent {
+  if shortfall > supply_tolerance { return min(valve + 1, 100) }
+  if shortfall < -supply_tolerance { return max(valve - 1, 0) }
+  valve
+}
