@@ -27,7 +27,11 @@ pub data Readings {
   demands: PerRoom<Demand>,
 }
 
-pub data Plan { positions: Positions, supply_target: Temperature }
+pub data Plan {
+  positions: Positions,
+  supply_target: Temperature,
+  is_free_cooling: Bool = false,  // whether it takes in more outdoor air than ventilation needs
+}
 
 // The temperature of air that has `share` percent from outdoors, times 100.
 spec fn mix(readings: Readings, share: Int) -> Int {
@@ -35,6 +39,25 @@ spec fn mix(readings: Readings, share: Int) -> Int {
 }
 
 pub fn plan(readings: Readings) -> Plan {
+  // Outdoor air is chosen for cooling only when a room wants cooling and that air is cooler than
+  // the air it replaces. It's never so much that the mix would have to be heated again.
+  claim if result.is_free_cooling {
+    (any demand in readings.demands { demand.cooling > 0 })
+      and readings.outdoor < readings.returning - 10
+      and mix(readings, result.positions.outdoor_damper) >= 100 * result.supply_target
+  }
+
+  // Otherwise it takes in no more than the stalest room asks for.
+  claim result.is_free_cooling or any demand in readings.demands {
+    10 * result.positions.outdoor_damper <= 100 + 9 * demand.fresh_air
+  }
+
+  // Outdoor air that's three degrees cooler isn't passed over: any more would be too much.
+  claim if readings.positions.fan > 0 and readings.outdoor <= readings.returning - 30 {
+    result.positions.outdoor_damper == 100
+      or mix(readings, result.positions.outdoor_damper + 1) < 100 * result.supply_target
+  }
+
   // The unit never mixes in so much cold air as to fall below 7 °C.
   claim mix(readings, result.positions.outdoor_damper) >= 100 * min(readings.returning, 70)
 
@@ -57,14 +80,17 @@ pub fn plan(readings: Readings) -> Plan {
   if now.fan == 0 { return Plan { positions, supply_target } }
 
   fresh_air = greatest(demands, demand => demand.fresh_air)
-  positions.outdoor_damper = intake.for_ventilation(fresh_air, outdoor, returning)
+  for_ventilation = intake.for_ventilation(fresh_air, outdoor, returning)
+  for_cooling = intake.for_cooling(supply_target, outdoor, returning)
+  positions.outdoor_damper = max(for_ventilation, for_cooling)
+
   if mixed < supply_target - supply_tolerance {
     positions.heating_valve = trim(now.heating_valve, shortfall: supply_target - supply)
   } else if mixed > supply_target + supply_tolerance and cooling > 0 {
     positions.cooling_valve = trim(now.cooling_valve, shortfall: supply - supply_target)
   }
 
-  Plan { positions, supply_target }
+  Plan { positions, supply_target, is_free_cooling: for_cooling > for_ventilation }
 }
 
 fn greatest(demands: PerRoom<Demand>, part: fn(Demand) -> Percent) -> Percent {

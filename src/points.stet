@@ -1,7 +1,7 @@
 // The named points that callers see. Every point's value is a whole number.
 import ./building { Room }
 
-pub type Measure = seconds | tenths_c | people | percent | liters_per_second | pascals | ppm
+pub type Measure = seconds | tenths_c | people | percent | liters_per_second | pascals | ppm | flag
 
 // The values that a caller may set a point to. A point without a range is read-only.
 pub data Range { low: Int, high: Int }
@@ -9,21 +9,22 @@ pub data Range { low: Int, high: Int }
 const percent_range = Range { low: 0, high: 100 }
 const weather_range = Range { low: -400, high: 500 }
 
-pub table UnitPoint | label: Str       | measure: Measure   | range: Range? {
-  clock             | "clock.seconds"  | :seconds           | none
-  outdoor_mean      | "outdoor.mean"   | :tenths_c          | weather_range
-  outdoor_temp      | "outdoor.temp"   | :tenths_c          | weather_range
-  outdoor_damper    | "outdoor.damper" | :percent           | percent_range
-  return_temp       | "return.temp"    | :tenths_c          | none
-  return_co2        | "return.co2"     | :ppm               | none
-  mixed_temp        | "mixed.temp"     | :tenths_c          | none
-  heating_valve     | "heating.valve"  | :percent           | percent_range
-  cooling_valve     | "cooling.valve"  | :percent           | percent_range
-  supply_temp       | "supply.temp"    | :tenths_c          | none
-  supply_target     | "supply.target"  | :tenths_c          | none
-  fan_speed         | "fan.speed"      | :percent           | percent_range
-  fan_flow          | "fan.flow"       | :liters_per_second | none
-  fan_pressure      | "fan.pressure"   | :pascals           | none
+pub table UnitPoint | label: Str             | measure: Measure   | range: Range? {
+  clock             | "clock.seconds"        | :seconds           | none
+  outdoor_mean      | "outdoor.mean"         | :tenths_c          | weather_range
+  outdoor_temp      | "outdoor.temp"         | :tenths_c          | weather_range
+  outdoor_damper    | "outdoor.damper"       | :percent           | percent_range
+  free_cooling      | "outdoor.free_cooling" | :flag              | none
+  return_temp       | "return.temp"          | :tenths_c          | none
+  return_co2        | "return.co2"           | :ppm               | none
+  mixed_temp        | "mixed.temp"           | :tenths_c          | none
+  heating_valve     | "heating.valve"        | :percent           | percent_range
+  cooling_valve     | "cooling.valve"        | :percent           | percent_range
+  supply_temp       | "supply.temp"          | :tenths_c          | none
+  supply_target     | "supply.target"        | :tenths_c          | none
+  fan_speed         | "fan.speed"            | :percent           | percent_range
+  fan_flow          | "fan.flow"             | :liters_per_second | none
+  fan_pressure      | "fan.pressure"         | :pascals           | none
 }
 
 pub table RoomPoint | measure: Measure   | range: Range? {

@@ -148,6 +148,7 @@ fn Unit.unit_value(self, point: UnitPoint) -> Int {
     :outdoor_mean => @outdoor_mean()
     :outdoor_temp => @outdoor_temperature()
     :outdoor_damper => @equipment.positions.outdoor_damper
+    :free_cooling => if @plan().is_free_cooling { 1 } else { 0 }
     :return_temp => thermometer(@stages().returning.temperature)
     :return_co2 => whole(@stages().returning.co2)
     :mixed_temp => thermometer(@stages().mixed.temperature)

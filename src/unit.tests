@@ -75,3 +75,44 @@ test "a stale room gets more outdoor air, even on a hot day" {
   unit.run_minutes(30)
   expect unit.get("outdoor.damper") > 40 and unit.get("meeting.co2") < 1000
 }
+
+fn after_cooling_with(outdoor: Int) -> Unit {
+  var unit = unit_with([("outdoor.temp", outdoor), ("server.target", 180)])
+  unit.run_minutes(30)
+  unit
+}
+
+test "cold outdoor air does all of the cooling" {
+  unit = after_cooling_with(50)
+  expect unit.get("outdoor.free_cooling") == 1 and 30 < unit.get("outdoor.damper") < 70
+  expect unit.get("cooling.valve") == 0 and unit.get("heating.valve") == 0
+}
+
+test "mild outdoor air does what it can, and the coil does the rest" {
+  unit = after_cooling_with(170)
+  expect unit.get("outdoor.free_cooling") == 1 and unit.get("outdoor.damper") == 100
+  expect unit.get("cooling.valve") > 0
+}
+
+test "outdoor air is given up as soon as it's no cooler than the building" {
+  var unit = after_cooling_with(170)
+  unit.set("outdoor.temp", 260)
+  expect unit.get("outdoor.free_cooling") == 0
+  unit.run_minutes(2)
+  expect unit.get("outdoor.damper") == 10 and unit.get("cooling.valve") > 0
+}
+
+test "cool outdoor air isn't chosen when every room wants heat" {
+  var unit = unit_with([("outdoor.temp", 100)])
+  for room in Room.all { unit.set("{room.name}.target", 280) }
+  unit.run_minutes(5)
+  expect unit.get("outdoor.free_cooling") == 0 and unit.get("outdoor.damper") == 10
+}
+
+test "the coil takes over if a caller shuts out the outdoor air" {
+  var unit = after_cooling_with(50)
+  unit.set("outdoor.damper", 0)
+  unit.run_minutes(5)
+  expect (unit.get("supply.temp") - unit.get("supply.target")).abs() <= 5
+  expect unit.get("cooling.valve") > 0
+}
