@@ -1,10 +1,15 @@
-// The fan, dampers and valves, and the interlock that no command can get around.
+// The fan, dampers and valves, and the two interlocks that no command can get around.
 import ./building { PerRoom, room_count }
-import ./measures { Percent }
+import ./measures { Percent, Temperature }
+import ./refusal { Refusal }
 
 // In percentage points each second.
 const fan_rate = 2
 const actuator_rate = 1
+
+// The freeze sensor trips at the first of these, and can't be reset below the second.
+const trip_temperature = 30
+const reset_temperature = 70
 
 // The fan's speed, and how far each damper and valve is open.
 pub data Positions {
@@ -16,23 +21,42 @@ pub data Positions {
   reheat_valves: PerRoom<Percent> = [0; room_count],
 }
 
-pub type Equipment { pub readonly positions: Positions = Positions {} }
+// Freeze trips are numbered from 1. A reset names its trip, so that a late copy of one can't clear
+// the next.
+pub type Equipment {
+  pub readonly positions: Positions = Positions {},
+  pub readonly trip: Int? = none,
+  trip_count: Size = 0,
+}
   // The fan never runs against fully closed dampers.
   claim @positions.fan == 0 or any damper in @positions.room_dampers { damper > 0 }
+
+  // During a trip, no air moves, none comes in from outdoors, and the coils are kept warm.
+  claim if @trip is not none {
+    @positions.fan == 0
+      and @positions.outdoor_damper == 0
+      and @positions.heating_valve == 100
+      and @positions.cooling_valve == 0
+  }
+
+  // Only a reset ends a trip.
+  claim every method except [reset] { old @trip is none or @trip == old @trip }
 
 pub fn Equipment.new() -> Equipment { Equipment {} }
 
 // Moves everything one second's travel toward `wanted`.
 pub fn Equipment.move_toward(edit self, wanted: Positions) {
-  // The interlock only stops the fan when it has to.
-  claim if wanted.fan > 0 and any damper in @positions.room_dampers { damper > 0 } {
+  // The interlocks only stop the fan when they have to.
+  claim if wanted.fan > 0
+      and @trip is none
+      and any damper in @positions.room_dampers { damper > 0 } {
     @positions.fan > 0
   }
 
   now = @positions
   room_dampers = all_toward(now.room_dampers, wanted.room_dampers)
   has_outlet = room_dampers.any(damper => damper > 0)
-  @positions = Positions {
+  moved = Positions {
     fan: if has_outlet { toward(now.fan, wanted.fan, fan_rate) } else { 0 },
     outdoor_damper: toward(now.outdoor_damper, wanted.outdoor_damper),
     heating_valve: toward(now.heating_valve, wanted.heating_valve),
@@ -40,6 +64,33 @@ pub fn Equipment.move_toward(edit self, wanted: Positions) {
     room_dampers,
     reheat_valves: all_toward(now.reheat_valves, wanted.reheat_valves),
   }
+
+  @positions = if @trip is none { moved } else { protected(moved) }
+}
+
+pub fn Equipment.sense_freezing(edit self, coil: Temperature) {
+  claim (@trip is not none) == (old @trip is not none or coil <= 30)
+
+  if @trip is not none or coil > trip_temperature { return }
+  @trip_count += 1
+  @trip = @trip_count
+  @positions = protected(@positions)
+}
+
+// With no trip this does nothing, so a caller whose reply was lost can ask again.
+pub fn Equipment.reset(edit self, trip: Int, coil: Temperature) fails Refusal {
+  claim succeeds == (old @trip is none or (old @trip == trip and coil >= 70))
+  claim if succeeds { @trip is none } else { identical(self, old self) }
+
+  current = @trip else return
+  if trip != current { fail :wrong_trip }
+  if coil < reset_temperature { fail :still_cold }
+  @trip = none
+}
+
+// Springs take the equipment to these positions at once.
+fn protected(positions: Positions) -> Positions {
+  Positions { ..positions, fan: 0, outdoor_damper: 0, heating_valve: 100, cooling_valve: 0 }
 }
 
 fn toward(now: Percent, wanted: Percent, rate: Percent = actuator_rate) -> Percent {

@@ -21,3 +21,15 @@ test "the fan stops as the last damper shuts, and starts again when one opens" {
   equipment.move_for(1, Positions { fan: 100, room_dampers: [0, 0, 0, 0, 50] })
   expect equipment.positions.fan == 2
 }
+
+test "a trip can't be reset until the coil has warmed, or by an earlier trip's number" {
+  var equipment = Equipment.new()
+  equipment.sense_freezing(31)
+  expect equipment.trip is none
+  equipment.sense_freezing(30)
+  expect equipment.reset(1, coil: 69) fails :still_cold
+  equipment.reset(1, coil: 70)
+  equipment.sense_freezing(-50)
+  expect equipment.reset(1, coil: 200) fails :wrong_trip
+  expect equipment.trip == 2
+}

@@ -109,6 +109,34 @@ test "a fan that's commanded on stays off while every damper is shut" {
   })
 }
 
+test "a freeze trip outranks commands until it's reset, and a late copy of a reset does nothing" {
+  with_server(60, () => {
+    for request in ["set outdoor.temp -250", "set outdoor.damper 100", "set fan.speed 100"] {
+      expect ask(request) == "ok\n"
+    }
+
+    wait(10s)
+    expect ask("set heating.valve 0") == "ok\n"
+    wait(10s)
+    expect ask("read freeze.trip fan.speed outdoor.damper heating.valve")
+      == "ok freeze.trip=1 fan.speed=0 outdoor.damper=0 heating.valve=100\n"
+
+    // The cause is still there, so it trips again.
+    expect ask("reset 1") == "ok\n"
+    wait(2 * tick)  // The fan only moves when simulated time does.
+    expect value_of("fan.speed") > 0
+    wait(10s)
+    expect ask("reset 1").starts_with("error wrong_trip ")
+    expect value_of("freeze.trip") == 2
+
+    expect ask("release outdoor.damper") == "ok\n"
+    expect ask("reset 2") == "ok\n"
+    expect ask("reset 2") == "ok\n"
+    wait(10s)
+    expect ask("read freeze.trip fan.speed") == "ok freeze.trip=0 fan.speed=100\n"
+  })
+}
+
 test "simulated time passes at the chosen speed" {
   with_server(60, () => {
     before = value_of("clock.seconds")

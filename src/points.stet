@@ -1,7 +1,16 @@
 // The named points that callers see. Every point's value is a whole number.
 import ./building { Room }
 
-pub type Measure = seconds | tenths_c | people | percent | liters_per_second | pascals | ppm | flag
+pub type Measure =
+  | seconds
+  | tenths_c
+  | people
+  | percent
+  | liters_per_second
+  | pascals
+  | ppm
+  | flag
+  | number
 
 // The values that a caller may set a point to. A point without a range is read-only.
 pub data Range { low: Int, high: Int }
@@ -19,6 +28,8 @@ pub table UnitPoint | label: Str             | measure: Measure   | range: Range
   return_co2        | "return.co2"           | :ppm               | none
   mixed_temp        | "mixed.temp"           | :tenths_c          | none
   heating_valve     | "heating.valve"        | :percent           | percent_range
+  freeze_temp       | "freeze.temp"          | :tenths_c          | none
+  freeze_trip       | "freeze.trip"          | :number            | none
   cooling_valve     | "cooling.valve"        | :percent           | percent_range
   supply_temp       | "supply.temp"          | :tenths_c          | none
   supply_target     | "supply.target"        | :tenths_c          | none

@@ -11,7 +11,13 @@ const server_words: List<Text> = ["ok", "error"]
 // A caller may put a number first, which the reply repeats.
 pub data Request { tag: u64?, words: List<Text> }
 
-pub type Command = points | read(List<Point>) | set(Point, value: Int) | release(Point) | overrides
+pub type Command =
+  | points
+  | read(List<Point>)
+  | set(Point, value: Int)
+  | release(Point)
+  | overrides
+  | reset(trip: Int)
 
 // Returns none for a datagram that gets no reply: one that isn't text, or that is itself a reply.
 // Two servers that refused each other's refusals would never stop.
@@ -29,14 +35,17 @@ pub fn Request.command(self) -> Command fails Refusal {
     ["points"] => :points
     ["read"] => :read(points.all)
     ["read", ..] => :read(@words[1..].map(label => parse_point(label)))
-    ["set", label, value] => :set(parse_point(label), value.to_int() else fail :bad_number)
+    ["set", label, value] => :set(parse_point(label), parse_number(value))
     ["release", label] => :release(parse_point(label))
     ["overrides"] => :overrides
+    ["reset", trip] => :reset(parse_number(trip))
     else => fail :bad_request
   }
 }
 
 fn parse_point(label: Str) -> Point fails Refusal { points.find(label) else fail :unknown_point }
+
+fn parse_number(word: Str) -> Int fails Refusal { word.to_int() else fail :bad_number }
 
 pub fn Request.accept(self, answer: Str) -> Text {
   @reply(if answer.is_empty() { "ok" } else { "ok {answer}" })

@@ -6,4 +6,6 @@ pub table Refusal | explanation: Str {
   unknown_point   | "there's no point with that name"
   read_only       | "that point can't be set"
   out_of_range    | "that value is outside the range that `points` lists"
+  wrong_trip      | "that isn't the number in freeze.trip"
+  still_cold      | "the coil hasn't warmed up yet"
 }

@@ -13,6 +13,10 @@ pub fn new() -> SharedState<State> { shared_state.new(State {}) }
 
 // Returns what follows "ok" in the reply.
 pub fn State.carry_out(edit self, command: Command) -> Text {
+  // No other request ends a freeze trip, or starts one.
+  claim @unit.trip() == old @unit.trip()
+    or (command is :reset(number) and old @unit.trip() == number)
+
   match command {
     :points => points.all.map(protocol.description).join(" ")
     :read(wanted) => wanted.map(point => protocol.reading(point, @unit.value(point))).join(" ")
@@ -27,7 +31,16 @@ pub fn State.carry_out(edit self, command: Command) -> Text {
     :overrides => points.all
       .filter_map(point => protocol.reading(point, try @unit.overrides.get(point)))
       .join(" ")
+    :reset(trip) => {
+      @unit.reset(trip)
+      ""
+    }
   }
 }
 
-pub fn State.run(edit self, seconds: Int) { @unit.run(seconds) }
+pub fn State.run(edit self, seconds: Int) {
+  // Nor does a trip end with time.
+  claim old @unit.trip() is none or @unit.trip() == old @unit.trip()
+
+  @unit.run(seconds)
+}

@@ -13,6 +13,7 @@ import ./weather
 
 const seconds_per_hour = 3600
 const seconds_per_day = 24 * seconds_per_hour
+const freeze_sensor_lag = 30.0  // seconds
 
 pub type Unit {
   pub overrides: Overrides = Overrides.new(),
@@ -20,6 +21,7 @@ pub type Unit {
   equipment: Equipment = Equipment.new(),
   spaces: PerRoom<Space> = [Space {}; building.room_count],
   thermostats: PerRoom<Thermostat> = [Thermostat.new(); building.room_count],
+  freeze_sensor: F64 = 22.0,  // °C, between the heating coil and the cooling coil
 }
 
 pub fn Unit.new() -> Unit { Unit {} }
@@ -34,8 +36,15 @@ fn Unit.step(edit self) {
   @equipment.move_toward(@with_overrides(@plan().positions))
   @move_air()
   for at, room in Room.all { @thermostats[at].step(@spaces[at].air, @targets(room)) }
+  @equipment.sense_freezing(thermometer(@freeze_sensor))
   @seconds += 1
 }
+
+// ## Freeze protection
+
+pub fn Unit.trip(self) -> Int? { @equipment.trip }
+
+pub fn Unit.reset(edit self, trip: Int) { @equipment.reset(trip, thermometer(@freeze_sensor)) }
 
 // ## Air
 
@@ -49,13 +58,14 @@ fn Unit.stages(self) -> Stages {
 }
 
 fn Unit.move_air(edit self) {
-  (outdoor, supply, airflow) = (@outdoor_air(), @stages().supply, @airflow())
+  (outdoor, stages, airflow) = (@outdoor_air(), @stages(), @airflow())
+  @freeze_sensor += (stages.heated.temperature - @freeze_sensor) / freeze_sensor_lag
   for at, room in Room.all {
     influences = Influences {
       outdoor,
       sun: weather.sun(room, @hour()),
       people: @people(room),
-      supply,
+      supply: stages.supply,
       flow: airflow.rooms[at],
       reheat_valve: @equipment.positions.reheat_valves[at],
     }
@@ -153,6 +163,8 @@ fn Unit.unit_value(self, point: UnitPoint) -> Int {
     :return_co2 => whole(@stages().returning.co2)
     :mixed_temp => thermometer(@stages().mixed.temperature)
     :heating_valve => @equipment.positions.heating_valve
+    :freeze_temp => thermometer(@freeze_sensor)
+    :freeze_trip => @trip() else 0
     :cooling_valve => @equipment.positions.cooling_valve
     :supply_temp => thermometer(@stages().supply.temperature)
     :supply_target => @plan().supply_target

@@ -116,3 +116,26 @@ test "the coil takes over if a caller shuts out the outdoor air" {
   expect (unit.get("supply.temp") - unit.get("supply.target")).abs() <= 5
   expect unit.get("cooling.valve") > 0
 }
+
+test "left alone, the unit doesn't trip in a hard winter, however stale the rooms get" {
+  var unit = unit_with([("outdoor.mean", each(-100, -250)), ("meeting.people", 50)])
+  unit.run_minutes(24 * 60)
+  expect unit.get("freeze.trip") == 0
+}
+
+test "a trip holds through days of warm weather, and the rooms recover after a reset" {
+  var unit = unit_with([("outdoor.temp", -250), ("outdoor.damper", 100), ("fan.speed", 100)])
+  unit.run_minutes(5)
+  expect unit.get("freeze.trip") == 1
+
+  unit.set("outdoor.temp", 150)
+  unit.run_minutes(48 * 60)
+  expect unit.get("freeze.trip") == 1 and unit.get("fan.flow") == 0
+  expect unit.get("server.temp") > 300
+
+  unit.overrides = Overrides.new()
+  unit.reset(1)
+  unit.run_minutes(5 * 60)
+  expect unit.get("freeze.trip") == 0
+  for room in Room.all { expect (unit.get("{room.name}.temp") - 220).abs() <= 10 }
+}
