@@ -3,11 +3,11 @@
 // Each room's damper and reheat follow that room's demand. The fan follows the greatest demand, the
 // supply temperature follows the greatest for cooling, and ventilation follows the stalest room. So
 // air that's cold enough for the hottest room is reheated for the others.
-import ./building { PerRoom }
+import ./building { PerRoom, Room }
 import ./equipment { Positions }
 import ./intake
 import ./measures { Percent, Temperature }
-import ./thermostat { Demand }
+import ./thermostat { Demand, Need }
 
 const least_fan = 30
 const least_room_damper = 20
@@ -26,6 +26,9 @@ pub data Readings {
   positions: Positions,
   demands: PerRoom<Demand>,
 }
+
+// The room that asks the most of the unit, and what for.
+pub data Driver { room: Room, need: Need, level: Percent }
 
 pub data Plan {
   positions: Positions,
@@ -65,11 +68,14 @@ pub fn plan(readings: Readings) -> Plan {
   claim result.positions.heating_valve == 0 or result.positions.cooling_valve == 0
   claim result.positions.cooling_valve == 0 or any demand in readings.demands { demand.cooling > 0 }
 
+  // The fan's speed is set by the room that's named as driving the unit, and by no other.
+  claim result.positions.fan == 30 + 70 * (driver(readings.demands)?.level else 0) / 100
+
   Readings { outdoor, returning, mixed, supply, positions: now, demands } = readings
   cooling = greatest(demands, demand => demand.cooling)
   supply_target = supply_target_for(cooling, returning)
   var positions = Positions {
-    fan: measures.scale(greatest(demands, demand => demand.level()), from: least_fan),
+    fan: measures.scale(driver(demands)?.level else 0, from: least_fan),
     room_dampers: building.per_room(
       room => measures.scale(demands[Int(room)].level(), from: least_room_damper)
     ),
@@ -93,6 +99,28 @@ pub fn plan(readings: Readings) -> Plan {
   Plan { positions, supply_target, is_free_cooling: for_cooling > for_ventilation }
 }
 
+// Returns none if no room asks for anything. A tie goes to the first room, and its first need.
+pub fn driver(demands: PerRoom<Demand>) -> Driver? {
+  claim if result is some(named) {
+    named.level > 0 and demands[Int(named.room)].of(named.need) == named.level
+  }
+
+  claim every demand in demands {
+    most = result?.level else 0
+    demand.cooling <= most and demand.heating <= most and demand.fresh_air <= most
+  }
+
+  var leader: Driver? = none
+  for room in Room.all {
+    for need in Need.all {
+      level = demands[Int(room)].of(need)
+      if level > (leader?.level else 0) { leader = Driver { room, need, level } }
+    }
+  }
+
+  leader
+}
+
 fn greatest(demands: PerRoom<Demand>, part: fn(Demand) -> Percent) -> Percent {
   var most: Percent = 0
   for demand in demands { most = max(most, part(demand)) }
@@ -111,3 +139,8 @@ fn trim(valve: Percent, shortfall: Int) -> Percent {
   if shortfall < -supply_tolerance { return max(valve - 1, 0) }
   valve
 }
+
+expect driver([Demand {}; building.room_count]) is none
+
+expect driver([Demand { heating: 40, fresh_air: 40 }; building.room_count])
+  == Driver { room: :lobby, need: :heating, level: 40 }

@@ -40,7 +40,11 @@ fn answer(socket: net.Socket, datagram: Datagram) {
   request = protocol.parse_request(datagram.bytes) else return
   reply = {
     command = request.command()
-    request.accept(shared_state.change(Shared, (state, _) => state.carry_out(command)))
+    outcome = shared_state.change(
+      Shared,
+      (state, _) => state.carry_out(command, datagram.sender, Clock.monotonic()),
+    )
+    request.accept(outcome)
   } catch refusal {
     request.refuse(refusal)
   }
@@ -58,8 +62,15 @@ fn answer_requests(socket: net.Socket) -> Bool {
   tasks.is_canceled()
 }
 
-// Keeps the simulation in step with the real clock, until it's canceled.
-fn keep_time(speed: Speed) {
+// Each watcher gets one datagram, however many of its points have moved.
+fn send_reports(socket: net.Socket) {
+  for delivery in shared_state.change(Shared, (state, _) => state.take_reports(Clock.monotonic())) {
+    _ = Udp.reply(socket, delivery.watcher, protocol.report_lines(delivery.reports))
+  }
+}
+
+// Keeps the simulation in step with the real clock, and watchers up to date, until it's canceled.
+fn keep_time(socket: net.Socket, speed: Speed) {
   started = Clock.monotonic()
   var simulated = 0
   while tasks.sleep(tick) is :woke {
@@ -67,12 +78,13 @@ fn keep_time(speed: Speed) {
     seconds = min(due - simulated, max_seconds_per_tick)
     shared_state.change(Shared, (state, _) => state.run(seconds))
     simulated += seconds
+    send_reports(socket)
   }
 }
 
 fn serve(socket: net.Socket, speed: Speed) -> Bool {
   with Shared = state.new() {
-    tasks.cancel_when(() => answer_requests(socket), () => keep_time(speed))
+    tasks.cancel_when(() => answer_requests(socket), () => keep_time(socket, speed))
   }
 }
 

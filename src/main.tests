@@ -41,7 +41,10 @@ test "a bad request is told what's wrong" {
 
 test "replies, blanks and binary datagrams get no reply" {
   with_server(1, () => {
-    for text in ["ok", "7 error bad_request no", " \n", "\0read"] { expect ask(text) == "" }
+    for text in ["ok", "7 error bad_request no", "report fan.speed=1 number=2", " \n", "\0read"] {
+      expect ask(text) == ""
+    }
+
     expect ask([0xff, 0xfe]) == ""
   })
 }
@@ -120,6 +123,7 @@ test "a freeze trip outranks commands until it's reset, and a late copy of a res
     wait(10s)
     expect ask("read freeze.trip fan.speed outdoor.damper heating.valve")
       == "ok freeze.trip=1 fan.speed=0 outdoor.damper=0 heating.valve=100\n"
+    expect ask("why") == "ok room=none reason=freeze_trip\n"
 
     // The cause is still there, so it trips again.
     expect ask("reset 1") == "ok\n"
@@ -134,6 +138,76 @@ test "a freeze trip outranks commands until it's reset, and a late copy of a res
     expect ask("reset 2") == "ok\n"
     wait(10s)
     expect ask("read freeze.trip fan.speed") == "ok freeze.trip=0 fan.speed=100\n"
+  })
+}
+
+// After ten minutes the two small rooms are already being helped, so they ask for less than all.
+test "why names the room that asks the most, and what for" {
+  (request, reply) = each(
+    ("set office.target 160", "ok room=office reason=cooling demand=100\n"),
+    ("set corner.target 280", "ok room=corner reason=heating demand=89\n"),
+    ("set meeting.people 25", "ok room=meeting reason=fresh_air demand=78\n"),
+    ("set fan.speed 0", "ok room=none reason=fan_stopped\n"),
+  )
+
+  with_server(60, () => {
+    expect ask(request) == "ok\n"
+    wait(10s)
+    expect ask("why") == reply
+  })
+}
+
+fn listen(client: Str, limit: Duration = 1s) -> Text { send(client, "", limit) }
+
+test "each watcher hears of a move by its own threshold, from its own last report" {
+  with_server(1, () => {
+    expect send("bo", "watch meeting.people 3") == "ok meeting.people=0 number=1\n"
+    expect send("cy", "watch meeting.people 5") == "ok meeting.people=0 number=1\n"
+
+    expect ask("set meeting.people 2") == "ok\n"
+    expect listen("bo") == "" and listen("cy") == ""
+    expect ask("set meeting.people 3") == "ok\n"
+    expect listen("bo") == "report meeting.people=3 number=2\n" and listen("cy") == ""
+    expect ask("set meeting.people 5") == "ok\n"
+    expect listen("bo") == "" and listen("cy") == "report meeting.people=5 number=2\n"
+
+    // Asking again repeats the last report, and doesn't start measuring afresh.
+    expect send("bo", "watch meeting.people 3") == "ok meeting.people=3 number=2\n"
+    expect send("cy", "unwatch meeting.people") == "ok\n"
+    expect ask("set meeting.people 0") == "ok\n"
+    expect listen("bo") == "report meeting.people=0 number=3\n" and listen("cy") == ""
+  })
+}
+
+test "points that move together are reported in one datagram" {
+  with_server(1, () => {
+    expect ask("set outdoor.damper 100") == "ok\n"
+    expect ask("set outdoor.temp -400") == "ok\n"
+    expect send("bo", "watch freeze.trip 1") == "ok freeze.trip=0 number=1\n"
+    expect ask("set heating.valve 0") == "ok\n"
+    expect send("bo", "watch heating.valve 50") == "ok heating.valve=0 number=1\n"
+    expect listen("bo", 3m) == "report freeze.trip=1 number=2\nreport heating.valve=100 number=2\n"
+  })
+}
+
+test "a threshold has to be a whole number from 1 up" {
+  with_server(1, () => {
+    for threshold in ["0", "-1", "1.5", "x", "9223372036854775808"] {
+      expect ask("watch fan.speed {threshold}").starts_with("error bad_threshold ")
+    }
+
+    expect ask("watch outdoor.temp 9223372036854775807") == "ok outdoor.temp=124 number=1\n"
+    expect ask("set outdoor.temp -400") == "ok\n"
+    expect listen("ann", 5s) == ""
+  })
+}
+
+test "a watch that isn't renewed ends" {
+  with_server(1, () => {
+    expect send("bo", "watch server.people 1") == "ok server.people=0 number=1\n"
+    wait(5m)
+    expect ask("set server.people 1") == "ok\n"
+    expect listen("bo") == ""
   })
 }
 

@@ -1,12 +1,14 @@
 // The text of requests and replies. README.md describes the protocol.
 import ./points { Point }
 import ./refusal { Refusal }
+import ./unit { Effort }
+import ./watches { Report, Threshold }
 
 // This has room to read every point by name.
 pub const max_request_size = 4096
 
 // The words that the server's own datagrams begin with.
-const server_words: List<Text> = ["ok", "error"]
+const server_words: List<Text> = ["ok", "error", "report"]
 
 // A caller may put a number first, which the reply repeats.
 pub data Request { tag: u64?, words: List<Text> }
@@ -17,6 +19,9 @@ pub type Command =
   | set(Point, value: Int)
   | release(Point)
   | overrides
+  | watch(Point, Threshold)
+  | unwatch(Point)
+  | why
   | reset(trip: Int)
 
 // Returns none for a datagram that gets no reply: one that isn't text, or that is itself a reply.
@@ -38,6 +43,9 @@ pub fn Request.command(self) -> Command fails Refusal {
     ["set", label, value] => :set(parse_point(label), parse_number(value))
     ["release", label] => :release(parse_point(label))
     ["overrides"] => :overrides
+    ["watch", label, threshold] => :watch(parse_point(label), parse_threshold(threshold))
+    ["unwatch", label] => :unwatch(parse_point(label))
+    ["why"] => :why
     ["reset", trip] => :reset(parse_number(trip))
     else => fail :bad_request
   }
@@ -46,6 +54,10 @@ pub fn Request.command(self) -> Command fails Refusal {
 fn parse_point(label: Str) -> Point fails Refusal { points.find(label) else fail :unknown_point }
 
 fn parse_number(word: Str) -> Int fails Refusal { word.to_int() else fail :bad_number }
+
+fn parse_threshold(word: Str) -> Threshold fails Refusal {
+  Threshold.of(word.to_int() else fail :bad_threshold) else fail :bad_threshold
+}
 
 pub fn Request.accept(self, answer: Str) -> Text {
   @reply(if answer.is_empty() { "ok" } else { "ok {answer}" })
@@ -61,7 +73,24 @@ fn Request.reply(self, text: Str) -> Text {
 
 pub fn reading(point: Point, value: Int) -> Text { "{point.label()}={value}" }
 
+pub fn numbered_reading(report: Report) -> Text {
+  "{reading(report.point, report.value)} number={report.number}"
+}
+
+pub fn report_lines(reports: [Report]) -> Text {
+  reports.map(report => "report {numbered_reading(report)}\n").join("")
+}
+
 pub fn description(point: Point) -> Text {
   text = "{point.label()}:{point.measure().name}"
   if point.range() is some(range) { "{text}:{range.low}..{range.high}" } else { text }
+}
+
+pub fn explanation(effort: Effort) -> Text {
+  match effort {
+    :driven_by(driver) => "room={driver.room.name} reason={driver.need.name} demand={driver.level}"
+    :satisfied => "room=none reason=satisfied"
+    :fan_stopped => "room=none reason=fan_stopped"
+    :freeze_trip => "room=none reason=freeze_trip"
+  }
 }

@@ -1,18 +1,25 @@
 // The state that requests and the clock share. A change runs on a draft, so if it's refused or it
 // panics, the state stays as it was.
-import shared_state { SharedState }
-import ./points
+import net
+import shared_state { SharedState, Table, Visitor }
+import ./points { Point }
 import ./protocol { Command }
+import ./refusal { Refusal }
 import ./unit { Unit }
+import ./watches { Report, Threshold, Watches }
+
+const max_watchers = 1000
 
 pub shared port Shared = SharedState<State>
 
-pub type State { unit: Unit = Unit.new() }
+pub type State { unit: Unit = Unit.new(), watchers: Table<net.Peer, Watches> = Table() }
 
-pub fn new() -> SharedState<State> { shared_state.new(State {}) }
+fn State.visit_tables(edit self, edit visitor: Visitor) { @watchers.visit(edit visitor) }
+
+pub fn new() -> SharedState<State> { shared_state.new(State {}, State.visit_tables) }
 
 // Returns what follows "ok" in the reply.
-pub fn State.carry_out(edit self, command: Command) -> Text {
+pub fn State.carry_out(edit self, command: Command, caller: net.Peer, now: MonotonicTime) -> Text {
   // No other request ends a freeze trip, or starts one.
   claim @unit.trip() == old @unit.trip()
     or (command is :reset(number) and old @unit.trip() == number)
@@ -31,6 +38,12 @@ pub fn State.carry_out(edit self, command: Command) -> Text {
     :overrides => points.all
       .filter_map(point => protocol.reading(point, try @unit.overrides.get(point)))
       .join(" ")
+    :watch(point, threshold) => protocol.numbered_reading(@watch(caller, point, threshold, now))
+    :unwatch(point) => {
+      @watchers.get_to_edit(caller)?.unwatch(point)
+      ""
+    }
+    :why => protocol.explanation(@unit.effort())
     :reset(trip) => {
       @unit.reset(trip)
       ""
@@ -43,4 +56,37 @@ pub fn State.run(edit self, seconds: Int) {
   claim old @unit.trip() is none or @unit.trip() == old @unit.trip()
 
   @unit.run(seconds)
+}
+
+// ## Watches
+
+pub data Delivery { watcher: net.Peer, reports: List<Report> }
+
+fn State.watch(
+  edit self,
+  caller: net.Peer,
+  point: Point,
+  threshold: Threshold,
+  now: MonotonicTime,
+) -> Report {
+  if @watchers.size() >= max_watchers and not @watchers.has(caller) {
+    fail Refusal.too_many_watchers
+  }
+
+  value = @unit.value(point)
+  @watchers.get_or_insert(caller, Watches.new()).watch(point, value, threshold, now)
+}
+
+// Returns the reports that are due, and forgets the callers who have no watches left.
+pub fn State.take_reports(edit self, now: MonotonicTime) -> List<Delivery> {
+  values = Map.of(points.all, point => (point, @unit.value(point)))
+  var deliveries = List<Delivery>()
+  for watcher in @watchers.keys() {
+    edit watches = @watchers.at_to_edit(watcher)
+    reports = watches.observe(values, now)
+    if not reports.is_empty() { deliveries.push(Delivery { watcher, reports }) }
+    if watches.is_empty() { @watchers.remove(watcher) }
+  }
+
+  deliveries
 }

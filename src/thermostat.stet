@@ -12,6 +12,16 @@ pub data Demand { cooling: Percent = 0, heating: Percent = 0, fresh_air: Percent
 
 pub fn Demand.level(self) -> Percent { max(max(@cooling, @heating), @fresh_air) }
 
+pub type Need = cooling | heating | fresh_air
+
+pub fn Demand.of(self, need: Need) -> Percent {
+  match need {
+    :cooling => @cooling
+    :heating => @heating
+    :fresh_air => @fresh_air
+  }
+}
+
 // A proportional-integral loop, whose output runs from -100 for full heating to 100 for full
 // cooling.
 pub type Thermostat { integral: F64 = 0.0 }

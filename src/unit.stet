@@ -1,7 +1,7 @@
 // The whole simulation, which moves on a second at a time.
 import ./air { Air, Stages }
 import ./building { PerRoom, Room }
-import ./control { Plan, Readings }
+import ./control { Driver, Plan, Readings }
 import ./ducts { Airflow }
 import ./equipment { Equipment, Positions }
 import ./measures { Percent, Temperature, thermometer, whole }
@@ -14,6 +14,9 @@ import ./weather
 const seconds_per_hour = 3600
 const seconds_per_day = 24 * seconds_per_hour
 const freeze_sensor_lag = 30.0  // seconds
+
+// What the unit is working for, or why it isn't working.
+pub type Effort = driven_by(Driver) | satisfied | fan_stopped | freeze_trip
 
 pub type Unit {
   pub overrides: Overrides = Overrides.new(),
@@ -101,6 +104,12 @@ fn Unit.readings(self) -> Readings {
 }
 
 fn Unit.plan(self) -> Plan { control.plan(@readings()) }
+
+pub fn Unit.effort(self) -> Effort {
+  if @trip() is not none { return :freeze_trip }
+  if @equipment.positions.fan == 0 { return :fan_stopped }
+  :driven_by(control.driver(@readings().demands) else return :satisfied)
+}
 
 fn Unit.with_overrides(self, planned: Positions) -> Positions {
   Positions {

@@ -139,3 +139,20 @@ test "a trip holds through days of warm weather, and the rooms recover after a r
   expect unit.get("freeze.trip") == 0
   for room in Room.all { expect (unit.get("{room.name}.temp") - 220).abs() <= 10 }
 }
+
+test "a starved room drives the fan to full speed, until it gets its air back" {
+  var unit = unit_with([("server.damper", 0)])
+  unit.run_minutes(30)
+  expect unit.effort() == :driven_by(Driver { room: :server, need: :cooling, level: 100 })
+  expect unit.get("fan.speed") == 100
+
+  unit.overrides = Overrides.new()
+  unit.run_minutes(60)
+  expect unit.get("fan.speed") < 80
+}
+
+test "no room drives the unit while all are satisfied" {
+  var unit = Unit.new()
+  unit.run(1)
+  expect unit.effort() == :satisfied
+}
