@@ -156,3 +156,68 @@ test "no room drives the unit while all are satisfied" {
   unit.run(1)
   expect unit.effort() == :satisfied
 }
+
+test "a reset is refused until the heating coil has warmed the sensor" {
+  var unit = unit_with([("outdoor.temp", -400), ("outdoor.damper", 100)])
+  while unit.trip() is none { unit.run(1) }
+  expect unit.reset(1) fails :still_cold
+  unit.run(10)
+  unit.reset(1)
+  expect unit.trip() is none
+}
+
+// ## Any commands at all
+
+type Extreme = lowest | highest | released
+type Minutes = Int where 0 <= it <= 5
+type Step = command(Point, Extreme) | shut_every_damper | reset | wait(Minutes)
+
+fn Unit.command(edit self, point: Point, extreme: Extreme) {
+  range = point.range() else return
+  match extreme {
+    :lowest => @overrides.set(point, range.low)
+    :highest => @overrides.set(point, range.high)
+    :released => @overrides.release(point)
+  }
+}
+
+fn Unit.expect_rules_hold(self) {
+  for point in points.all { _ = @value(point) }
+
+  expect @get("fan.flow") == Room.all.sum(room => @get("{room.name}.flow"))
+  expect @get("fan.speed") == 0 or Room.all.any(room => @get("{room.name}.damper") > 0)
+  expect @get("freeze.temp") > 30 or @get("freeze.trip") > 0
+  expect @get("freeze.trip") == 0 or (@get("fan.flow") == 0 and @get("outdoor.damper") == 0)
+  expect @get("outdoor.free_cooling") == 0 or @get("outdoor.temp") < @get("return.temp")
+  for room in Room.all {
+    expect @get("{room.name}.co2") >= 420
+    if @effort() is :driven_by(driver) { expect @get("{room.name}.demand") <= driver.level }
+  }
+}
+
+test "the points obey the rules, whatever is commanded" (steps: List<Step>) {
+  var unit = Unit.new()
+  for step in steps {
+    match step {
+      :command(point, extreme) => unit.command(point, extreme)
+      :shut_every_damper => for room in Room.all { unit.set("{room.name}.damper", 0) }
+      :reset => unit.reset(unit.get("freeze.trip")) catch :still_cold {}
+      :wait(minutes) => unit.run_minutes(minutes)
+    }
+
+    unit.expect_rules_hold()
+  }
+}
+
+test "days of the worst weather and crowds stay within what the sensors can read" {
+  var unit = Unit.new()
+  (extreme, fan) = (each(Extreme.lowest, Extreme.highest), each(0, 100))
+  for point in points.all { unit.command(point, extreme) }
+  unit.command(:unit(:outdoor_temp), :released)
+  unit.set("fan.speed", fan)
+  unit.set("office.damper", 100)
+  for _ in 0..4 * 6 {
+    unit.run_minutes(4 * 60)
+    unit.expect_rules_hold()
+  }
+}

@@ -26,6 +26,36 @@ fn expect_reply(socket: net.Socket, request: Str, start: Str) {
   if not reply.starts_with(start) { panic("{request} got {reply}") }
 }
 
+// Fills the server with 1,000 callers who each watch every point, while it runs at top speed.
+fn try_most_watchers(port: net.Port, client: net.Socket) {
+  labels = ask(client, "read").words().list()[1..].map(reading => Text(reading.cut('=').0))
+  watchers = List.filled_by(1000, _ => connect(port))
+  for watcher in watchers {
+    for label in labels {
+      if Udp.write(watcher, "watch {label} 1") is not :sent { panic("the request wasn't sent") }
+    }
+
+    for _ in labels {
+      while receive(watcher).starts_with("report ") {}
+    }
+  }
+
+  expect_reply(client, "watch fan.speed 1", "error too_many_watchers ")
+  for watcher in watchers {
+    if not receive(watcher).starts_with("report ") { panic("a watcher got no report") }
+  }
+
+  // A place is freed when its watcher has no watches left.
+  leaver = watchers[0]
+  for label in labels { _ = Udp.write(leaver, "unwatch {label}") }
+  for _ in 0..100 {
+    if ask(client, "watch server.people 1").starts_with("ok ") { return }
+    _ = tasks.sleep(100ms)
+  }
+
+  panic("no place was freed")
+}
+
 fn main() {
   program = Env.get("PROGRAM") else panic("PROGRAM isn't set")
   port = settings.port("PORT") else panic("PORT isn't set")
@@ -37,6 +67,7 @@ fn main() {
   client = connect(port)
   expect_reply(client, "1 read server.people", "1 ok server.people=0\n")
   expect_reply(client, "read{" lobby.people".repeat(314)}".pad_end(4096), "ok lobby.people=")
+  try_most_watchers(port, client)
 
   if exec.stop(server, :term, 10s) is not :exited(0) { panic("the server didn't stop cleanly") }
 }
