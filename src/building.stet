@@ -1,5 +1,4 @@
 // The made-up office: its rooms, and who is in them.
-import arrays
 
 // - `volume`: in cubic meters.
 // - `design_flow`: the air that its duct was sized for, in L/s.
@@ -21,8 +20,16 @@ pub const room_count = Room.all.size
 pub type PerRoom<T> = [T; room_count]
 
 pub fn per_room<T: Plain>(value_for: fn(Room) -> T) -> PerRoom<T> {
-  arrays.map(Room.all, value_for)
+  [
+    value_for(:lobby),
+    value_for(:office),
+    value_for(:meeting),
+    value_for(:corner),
+    value_for(:server),
+  ]
 }
+
+expect per_room(room => room) == Room.all
 
 // How many people are in the room at this time of day. Every day is a working day.
 pub table usual_people(room: Room, hour: Int) -> Int {
