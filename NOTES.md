@@ -15,3 +15,20 @@
 5. The rooms share one fan's air: a shut damper passes none, and opening one takes air from the others.
 6. The room that's named as driving the unit is the one that asks the most of it.
 7. A request that's refused changes nothing.
+
+## Other rules
+- A trip can't be reset until the freeze sensor reads 7 °C. A reset with no trip succeeds and does nothing.
+- Overrides are still accepted during a trip, and those that it outranks take effect after the reset.
+- The fan starts again by itself once a room's damper opens.
+- Left to itself, the fan runs at 30% or more, and each room's damper is at least 20% open, day and night.
+- While the fan is stopped without a trip, the unit shuts the outdoor damper and both coils, unless they're overridden.
+- Ventilation takes at least 10% outdoor air, but gives way to keep the mixed air at 7 °C. So a crowded room can pass its CO₂ limit in winter.
+- Whether outdoor air would help goes by temperature alone, since there's no humidity.
+- `outdoor.free_cooling` and `why` give the unit's own choice, even while a caller overrides the damper or the running fan.
+- The unit heats or cools by the mixed air's temperature, so one coil doesn't fight an override of the other.
+- A tie in `why` goes to the first room in README.md's order, and to cooling, then heating, then fresh air.
+- Of two writes to a point, the later to arrive wins, even if it's a delayed copy.
+- A watch's first reply counts as its first report. Changing its threshold keeps measuring from its last report.
+- A move that's undone between two checks isn't reported.
+- At most 1,000 callers can have watches at once. More get `too_many_watchers`.
+- A datagram gets no reply if it's blank, too long or not ASCII text, or if its first word after any number is `ok`, `error` or `report`.
