@@ -75,7 +75,7 @@ Reading the fan, a damper or a valve gives where it really is. Dampers and valve
 
 Proved:
 - The fan's speed is 0 whenever every room's damper is shut, whatever is commanded.
-- A freeze reading of 3 °C or less trips the unit. While it's tripped, the fan is off, the outdoor damper and cooling valve are shut, and the heating valve is open. Neither time nor any request ends a trip, but a reset that names it.
+- Given a freeze reading of 3 °C or less, the unit trips. While it's tripped, the fan is off, the outdoor damper and cooling valve are shut, and the heating valve is open. Neither time nor any request ends a trip, but a reset that names it.
 - Given its readings, the unit chooses outdoor air for cooling only if a room wants cooling and that air is over a degree cooler than the return air, and never so much as to undershoot the supply target. Otherwise it asks for no more than ventilation needs.
 - Given the rooms' demands, the one that's picked as driving the unit has the greatest, and it sets the fan speed that the unit asks for.
 - Given its point's value, a watch makes a report exactly when that has moved by the threshold since its last one.

@@ -52,7 +52,7 @@ pub fn State.carry_out(edit self, command: Command, caller: net.Peer, now: Monot
 }
 
 pub fn State.run(edit self, seconds: Int) {
-  // Nor does a trip end with time.
+  // A freeze trip doesn't end with time.
   claim old @unit.trip() is none or @unit.trip() == old @unit.trip()
 
   @unit.run(seconds)
@@ -79,6 +79,9 @@ fn State.watch(
 
 // Returns the reports that are due, and forgets the callers who have no watches left.
 pub fn State.take_reports(edit self, now: MonotonicTime) -> List<Delivery> {
+  // Watching leaves the simulation alone.
+  claim identical(@unit, old @unit)
+
   values = Map.of(points.all, point => (point, @unit.value(point)))
   var deliveries = List<Delivery>()
   for watcher in @watchers.keys() {
