@@ -39,6 +39,12 @@ pub type Equipment {
       and @positions.cooling_valve == 0
   }
 
+  // A trip has the latest number, which is never 0 and never comes round again.
+  claim if @trip is some(number) { number == @trip_count and number > 0 }
+  claim every method {
+    @trip_count == old @trip_count + if old @trip is none and @trip is not none { 1 } else { 0 }
+  }
+
   // Only a reset ends a trip.
   claim every method except [reset] { old @trip is none or @trip == old @trip }
 

@@ -1,4 +1,6 @@
 // The whole simulation, which moves on a second at a time.
+part unit_rules
+
 import ./air { Air, Stages }
 import ./building { PerRoom, Room }
 import ./control { Driver, Plan, Readings }
@@ -26,6 +28,8 @@ pub type Unit {
   thermostats: PerRoom<Thermostat> = [Thermostat.new(); building.room_count],
   freeze_sensor: F64 = 22.0,  // °C, between the heating coil and the cooling coil
 }
+  // The sensor never reads 3 °C or less without a trip.
+  claim @equipment.trip is not none or thermometer(@freeze_sensor) > 30
 
 pub fn Unit.new() -> Unit { Unit {} }
 
@@ -39,7 +43,6 @@ fn Unit.step(edit self) {
   @equipment.move_toward(@with_overrides(@plan().positions))
   @move_air()
   for at, room in Room.all { @thermostats[at].step(@spaces[at].air, @targets(room)) }
-  @equipment.sense_freezing(thermometer(@freeze_sensor))
   @seconds += 1
 }
 
@@ -47,7 +50,21 @@ fn Unit.step(edit self) {
 
 pub fn Unit.trip(self) -> Int? { @equipment.trip }
 
-pub fn Unit.reset(edit self, trip: Int) { @equipment.reset(trip, thermometer(@freeze_sensor)) }
+pub fn Unit.reset(edit self, trip: Int) {
+  // It takes the number that a caller reads in freeze.trip, once freeze.temp reads 7 °C.
+  claim succeeds
+    == (old @value(:unit(:freeze_trip)) == 0
+      or (old @value(:unit(:freeze_trip)) == trip and old @value(:unit(:freeze_temp)) >= 70))
+  claim if succeeds { @value(:unit(:freeze_trip)) == 0 } else { identical(self, old self) }
+
+  @equipment.reset(trip, thermometer(@freeze_sensor))
+}
+
+// The sensor comes before the cooling coil, whose water would warm the air that's freezing it.
+fn Unit.sense_freezing(edit self, stages: Stages) {
+  @freeze_sensor += (stages.heated.temperature - @freeze_sensor) / freeze_sensor_lag
+  @equipment.sense_freezing(thermometer(@freeze_sensor))
+}
 
 // ## Air
 
@@ -62,7 +79,6 @@ fn Unit.stages(self) -> Stages {
 
 fn Unit.move_air(edit self) {
   (outdoor, stages, airflow) = (@outdoor_air(), @stages(), @airflow())
-  @freeze_sensor += (stages.heated.temperature - @freeze_sensor) / freeze_sensor_lag
   for at, room in Room.all {
     influences = Influences {
       outdoor,
@@ -75,6 +91,8 @@ fn Unit.move_air(edit self) {
 
     @spaces[at].step(room, influences)
   }
+
+  @sense_freezing(stages)
 }
 
 // ## Control

@@ -166,6 +166,68 @@ test "a reset is refused until the heating coil has warmed the sensor" {
   expect unit.trip() is none
 }
 
+// ## The freeze sensor
+
+fn with_coils(outdoor: Int, heating: Int, cooling: Int) -> Unit {
+  unit_with([
+    ("outdoor.temp", outdoor),
+    ("outdoor.damper", 100),
+    ("fan.speed", 100),
+    ("heating.valve", heating),
+    ("cooling.valve", cooling),
+  ])
+}
+
+test "the freeze sensor feels the heating coil, and not the cooling coil" {
+  var heated = with_coils(outdoor: 150, heating: 100, cooling: 0)
+  heated.run_minutes(10)
+  expect heated.get("freeze.temp") > 200
+  expect (heated.get("freeze.temp") - heated.get("supply.temp")).abs() <= 1
+
+  var cooled = with_coils(outdoor: 150, heating: 0, cooling: 100)
+  cooled.run_minutes(10)
+  expect cooled.get("freeze.temp") == 150 and cooled.get("supply.temp") < 100
+}
+
+test "freezing air trips the unit, even if the cooling coil would warm it" {
+  var unit = with_coils(outdoor: 40, heating: 0, cooling: 100)
+  unit.run_minutes(10)
+  unit.set("outdoor.temp", 0)
+  expect unit.get("supply.temp") > 40
+  unit.run_minutes(1)
+  expect unit.get("freeze.trip") == 1
+}
+
+test "the unit trips at 3 °C, and not above it" {
+  (outdoor, trip) = each((31, 0), (30, 1))
+  var unit = with_coils(outdoor, heating: 0, cooling: 0)
+  unit.run_minutes(20)
+  expect unit.get("freeze.trip") == trip
+}
+
+test "the freeze sensor follows two thirds of a change in half a minute" {
+  var unit = with_coils(outdoor: 200, heating: 0, cooling: 0)
+  unit.run_minutes(10)
+  unit.set("outdoor.temp", 100)
+  unit.run(30)
+  expect unit.get("freeze.temp") == 136
+}
+
+test "each trip has the next number, and a reset goes by what the sensor shows" {
+  var unit = with_coils(outdoor: -50, heating: 0, cooling: 0)
+  for trip in 1..=20 {
+    while unit.get("freeze.trip") == 0 { unit.run(1) }
+    expect unit.get("freeze.trip") == trip
+    while unit.get("freeze.temp") < 70 {
+      expect unit.reset(trip) fails :still_cold
+      unit.run(1)
+    }
+
+    expect unit.reset(trip - 1) fails :wrong_trip
+    unit.reset(trip)
+  }
+}
+
 // ## Any commands at all
 
 type Extreme = lowest | highest | released
