@@ -18,5 +18,7 @@ pub fn thermometer(degrees: F64) -> Temperature {
 }
 
 pub fn whole(amount: F64) -> Int {
+  claim if 0 < result < 1_000_000 { F64(result) - 1.0 <= amount <= F64(result) + 1.0 }
+
   amount.round().to_int() else panic("the simulation's numbers are finite")
 }

@@ -14,6 +14,7 @@ pub fn Overrides.get(self, point: Point) -> Int? { @values.get(point) }
 pub fn Overrides.set(edit self, point: Point, value: Int) fails Refusal {
   claim succeeds == (point.range() is some(allowed) and allowed.low <= value <= allowed.high)
   claim if succeeds { @get(point) == value } else { identical(self, old self) }
+  claim every other: Point { other == point or @get(other) == (old self).get(other) }
 
   range = point.range() else fail :read_only
   if not (range.low <= value <= range.high) { fail :out_of_range }
@@ -21,7 +22,10 @@ pub fn Overrides.set(edit self, point: Point, value: Int) fails Refusal {
 }
 
 pub fn Overrides.release(edit self, point: Point) fails Refusal {
+  claim succeeds == (point.range() is not none)
   claim @get(point) is none
+  claim if fails { identical(self, old self) }
+  claim every other: Point { other == point or @get(other) == (old self).get(other) }
 
   if point.range() is none { fail :read_only }
   @values.swap_remove(point)

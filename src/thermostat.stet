@@ -28,9 +28,17 @@ pub type Thermostat { integral: F64 = 0.0 }
 
 pub fn Thermostat.new() -> Thermostat { Thermostat {} }
 
+// The air reads as much CO₂ as its limit, or more. A million ppm would be nothing but CO₂.
+spec fn is_at_limit(air: Air, limit: Int) -> Bool {
+  1 <= limit <= 1_000_000 and F64(limit) - 1.0 <= air.co2 <= 1e6
+}
+
 pub fn Thermostat.demand(self, air: Air, targets: Targets) -> Demand {
+  claim if is_at_limit(air, targets.co2_limit) { result.fresh_air == 100 }
+
   output = proportional(air, targets) + @integral
   staleness = 100.0 * (1.0 - (F64(targets.co2_limit) - air.co2) / co2_band)
+  prove if is_at_limit(air, targets.co2_limit) { 99.6 <= staleness <= 1e9 }
   Demand { cooling: saturate(output), heating: saturate(-output), fresh_air: saturate(staleness) }
 }
 
@@ -45,7 +53,11 @@ fn proportional(air: Air, targets: Targets) -> F64 {
   gain * (air.temperature - measures.celsius(targets.temperature))
 }
 
-fn saturate(output: F64) -> Percent { output.round().to_int_clamped(0, 100) }
+fn saturate(output: F64) -> Percent {
+  claim if 99.6 <= output <= 1e9 { result == 100 }
+
+  output.round().to_int_clamped(0, 100)
+}
 
 expect Thermostat.new().demand(Air { temperature: 23.0, co2: 700.0 }, Targets {})
   == Demand { cooling: 30 }

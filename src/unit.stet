@@ -36,10 +36,20 @@ pub fn Unit.new() -> Unit { Unit {} }
 // ## Time
 
 pub fn Unit.run(edit self, seconds: Int) {
+  // An override lasts until it's released.
+  claim identical(@overrides, old @overrides)
+
   for _ in 0..seconds { @step() }
 }
 
 fn Unit.step(edit self) {
+  // Whatever a caller has set moves toward that, and stays there, unless an interlock outranks it.
+  claim every point: Point {
+    if is_actuator(point) and @overrides.get(point) is some(wanted) and not @is_interlocked(point) {
+      approaches(wanted, from: old @value(point), to: @value(point))
+    }
+  }
+
   @equipment.move_toward(@with_overrides(@plan().positions))
   @move_air()
   for at, room in Room.all { @thermostats[at].step(@spaces[at].air, @targets(room)) }

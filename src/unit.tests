@@ -228,6 +228,84 @@ test "each trip has the next number, and a reset goes by what the sensor shows" 
   }
 }
 
+// ## Overrides
+
+fn settable_points() -> List<Point> { points.all.filter(point => point.range() is not none) }
+
+test "any point that can be set gets to its value, and is given back when it's released" {
+  (point, is_low) = (each(settable_points()), each(true, false))
+  range = point.range() else panic("it can be set")
+  value = if is_low { range.low + 7 } else { range.high - 7 }
+  var unit = Unit.new()
+  unit.overrides.set(point, value)
+  unit.run(100)
+  expect unit.value(point) == value
+
+  unit.overrides.release(point)
+  unit.run(10)
+  expect unit.value(point) != value
+}
+
+test "setting or releasing one point leaves the other overrides alone" {
+  point = each(settable_points())
+  var unit = Unit.new()
+  for other in settable_points() { unit.command(other, :lowest) }
+  unit.command(point, each(Extreme.highest, Extreme.released))
+  for other in settable_points() {
+    if other != point { expect unit.overrides.get(other) == other.range()?.low }
+  }
+}
+
+test "a room's CO₂ limit decides how stale it gets" {
+  limit = each(750, 1200, 1600, 2000)
+  var unit = unit_with([("outdoor.temp", 300), ("office.people", 40)])
+  for room in Room.all { unit.set("{room.name}.co2_limit", 2000) }
+  unit.set("office.co2_limit", limit)
+  unit.run_minutes(120)
+  expect limit - 300 < unit.get("office.co2") <= limit
+}
+
+test "reheat that's forced on warms its own room" {
+  room = each(Room.all)
+  var usual = Unit.new(), forced = unit_with([("{room.name}.reheat", 100)])
+  usual.run_minutes(15)
+  forced.run_minutes(15)
+  expect forced.get("{room.name}.temp") > usual.get("{room.name}.temp") + 10
+  for other in Room.all {
+    if other != room { expect forced.get("{other.name}.reheat") < 50 }
+  }
+}
+
+test "a room whose reheat is forced off isn't warmed, however much it asks" {
+  var unit = unit_with([("corner.target", 280), ("corner.reheat", 0)])
+  unit.run_minutes(30)
+  expect unit.get("corner.demand") == 100 and unit.get("corner.temp") < 225
+}
+
+test "every damper and valve moves one percent a second" {
+  label = each("outdoor.damper", "heating.valve", "cooling.valve", "lobby.damper", "lobby.reheat")
+  var unit = unit_with([(label, 100)])
+  unit.run(40)
+  expect unit.get(label) == 40
+  unit.set(label, 0)
+  unit.run(15)
+  expect unit.get(label) == 25
+}
+
+test "an override that a trip outranks takes effect after the reset" {
+  var unit = with_coils(outdoor: -50, heating: 0, cooling: 0)
+  while unit.trip() is none { unit.run(1) }
+  unit.set("outdoor.temp", 150)
+  unit.set("cooling.valve", 60)
+  unit.set("lobby.damper", 77)
+  unit.run(100)
+  expect unit.get("cooling.valve") == 0 and unit.get("lobby.damper") == 77
+
+  unit.reset(1)
+  unit.run(100)
+  expect unit.get("cooling.valve") == 60 and unit.get("heating.valve") == 0
+}
+
 // ## Any commands at all
 
 type Extreme = lowest | highest | released

@@ -18,3 +18,36 @@ pub proof fn freezing_trips_the_unit(unit: Unit) {
       and unit.shows(:heating_valve) == 100
       and unit.shows(:cooling_valve) == 0)
 }
+
+// ## Overrides
+
+// The fan, dampers and valves, which take time to get where they're sent.
+spec fn is_actuator(point: Point) -> Bool {
+  point is :unit(:fan_speed | :outdoor_damper | :heating_valve | :cooling_valve)
+    or point is :room(_, :damper | :reheat)
+}
+
+spec fn Unit.is_interlocked(self, point: Point) -> Bool {
+  (point is :unit(_) and @shows(:freeze_trip) > 0)
+    or (point is :unit(:fan_speed) and every room: Room { @room_shows(room, :damper) == 0 })
+}
+
+// It has arrived, or has got nearer without going past.
+spec fn approaches(wanted: Int, from: Int, to: Int) -> Bool {
+  to == wanted or from < to < wanted or wanted < to < from
+}
+
+pub proof fn other_overrides_show_at_once(unit: Unit, point: Point) {
+  claim if not is_actuator(point) and unit.overrides.get(point) is some(value) {
+    if unit.value(point) returns shown { shown == value }
+  }
+}
+
+// A CO₂ limit isn't only shown. It's the one that the room goes by.
+pub proof fn a_room_at_its_limit_asks_for_fresh_air(unit: Unit, room: Room) {
+  claim if unit.room_shows(room, :co2_limit) <= unit.room_shows(room, :co2) < 1_000_000 {
+    unit.demand(room).fresh_air == 100
+  }
+
+  prove 750 <= unit.targets(room).co2_limit <= 2000
+}
