@@ -64,6 +64,23 @@ pub fn plan(readings: Readings) -> Plan {
   // The unit never mixes in so much cold air as to fall below 7 °C.
   claim mix(readings, result.positions.outdoor_damper) >= 100 * min(readings.returning, 70)
 
+  // With the fan stopped, it shuts the intake and both coils.
+  claim if readings.positions.fan == 0 {
+    result.positions.outdoor_damper == 0
+      and result.positions.heating_valve == 0
+      and result.positions.cooling_valve == 0
+      and not result.is_free_cooling
+  }
+
+  // With the fan running, it takes in a tenth or more, unless that would fall below 7 °C.
+  claim if readings.positions.fan > 0 and readings.returning > 70 and mix(readings, 10) >= 7000 {
+    result.positions.outdoor_damper >= 10
+  }
+
+  // It goes by the mixed air, so that one coil doesn't fight an override of the other.
+  claim result.positions.heating_valve == 0 or readings.mixed < result.supply_target
+  claim result.positions.cooling_valve == 0 or readings.mixed > result.supply_target
+
   // It never calls for both of its coils, nor for chilled water when no room wants cooling.
   claim result.positions.heating_valve == 0 or result.positions.cooling_valve == 0
   claim result.positions.cooling_valve == 0 or any demand in readings.demands { demand.cooling > 0 }

@@ -50,6 +50,24 @@ fn Unit.step(edit self) {
     }
   }
 
+  // While the fan is stopped without a trip, the intake and the coils shut, unless they're set.
+  claim every point: UnitPoint {
+    if point is :outdoor_damper | :heating_valve | :cooling_valve
+        and (old self).shows(:fan_speed) == 0
+        and @is_left_alone(:unit(point)) {
+      approaches(0, from: (old self).shows(point), to: @shows(point))
+    }
+  }
+
+  // The outdoor damper goes where the unit has chosen.
+  claim if @is_left_alone(:unit(:outdoor_damper)) {
+    approaches(
+      (old self).plan().positions.outdoor_damper,
+      from: (old self).shows(:outdoor_damper),
+      to: @shows(:outdoor_damper),
+    )
+  }
+
   @equipment.move_toward(@with_overrides(@plan().positions))
   @move_air()
   for at, room in Room.all { @thermostats[at].step(@spaces[at].air, @targets(room)) }
@@ -120,6 +138,14 @@ fn Unit.demand(self, room: Room) -> Demand {
 }
 
 fn Unit.readings(self) -> Readings {
+  // The unit goes by the values that a caller reads.
+  claim result.outdoor == @shows(:outdoor_temp)
+  claim result.returning == @shows(:return_temp)
+  claim result.mixed == @shows(:mixed_temp)
+  claim result.supply == @shows(:supply_temp)
+  claim result.positions.fan == @shows(:fan_speed)
+  claim every room: Room { result.demands[Int(room)] == @demand(room) }
+
   stages = @stages()
   Readings {
     outdoor: @outdoor_temperature(),

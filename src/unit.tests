@@ -306,6 +306,74 @@ test "an override that a trip outranks takes effect after the reset" {
   expect unit.get("cooling.valve") == 60 and unit.get("heating.valve") == 0
 }
 
+// ## The unit's own choices
+
+test "a stopped fan shuts the intake and the coil that was working, until it runs again" {
+  (outdoor, coil) = each((170, "cooling.valve"), (-300, "heating.valve"))
+  var unit = unit_with([("outdoor.temp", outdoor), ("meeting.people", 20)])
+  if coil == "cooling.valve" { unit.set("server.target", 180) }
+  unit.run_minutes(30)
+  expect unit.get("outdoor.damper") > 10 and unit.get(coil) > 0
+
+  unit.set("fan.speed", 0)
+  unit.run_minutes(3)
+  for _ in 0..60 {
+    unit.run(1)
+    for label in ["outdoor.damper", "heating.valve", "cooling.valve", "outdoor.free_cooling"] {
+      expect unit.get(label) == 0
+    }
+  }
+
+  unit.overrides.release(:unit(:fan_speed))
+  unit.run_minutes(3)
+  expect unit.get("freeze.trip") == 0 and unit.get("outdoor.damper") > 10 and unit.get(coil) > 0
+}
+
+test "the intake and the coils can still be overridden while the fan is stopped" {
+  label = each("outdoor.damper", "heating.valve", "cooling.valve")
+  var unit = unit_with([("fan.speed", 0), (label, 40)])
+  unit.run_minutes(2)
+  expect unit.get(label) == 40
+}
+
+test "one coil doesn't fight an override of the other" {
+  (forced, other) = each(("heating.valve", "cooling.valve"), ("cooling.valve", "heating.valve"))
+  var unit = after_cooling_with(50)
+  unit.set(forced, 100)
+  for _ in 0..5 * 60 {
+    unit.run(1)
+    expect unit.get(other) == 0
+  }
+
+  expect (unit.get("supply.temp") - unit.get("supply.target")).abs() > 20
+}
+
+test "outdoor air is chosen once it shows over a degree cooler than the return air" {
+  var unit = after_cooling_with(170)
+  unit.set("outdoor.temp", unit.get("return.temp") - 10)
+  expect unit.get("outdoor.free_cooling") == 0
+
+  // It's phased in, and counts as chosen once that passes the tenth that ventilation takes.
+  unit.set("outdoor.temp", unit.get("return.temp") - 12)
+  expect unit.get("outdoor.free_cooling") == 0
+  unit.set("outdoor.temp", unit.get("return.temp") - 13)
+  expect unit.get("outdoor.free_cooling") == 1
+}
+
+test "outdoor.free_cooling gives the unit's own choice, even while the damper is overridden" {
+  (outdoor, damper, choice) = each((50, 0, 1), (300, 100, 0))
+  var unit = after_cooling_with(outdoor)
+  unit.set("outdoor.damper", damper)
+  unit.run_minutes(2)
+  expect unit.get("outdoor.damper") == damper and unit.get("outdoor.free_cooling") == choice
+}
+
+test "ventilation gives way to keep the mixed air at 7 °C" {
+  var unit = unit_with([("outdoor.temp", -250), ("meeting.people", 50)])
+  unit.run_minutes(60)
+  expect unit.get("meeting.co2") > 1000 and 70 <= unit.get("mixed.temp") <= 75
+}
+
 // ## Any commands at all
 
 type Extreme = lowest | highest | released

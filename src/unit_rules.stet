@@ -32,6 +32,10 @@ spec fn Unit.is_interlocked(self, point: Point) -> Bool {
     or (point is :unit(:fan_speed) and every room: Room { @room_shows(room, :damper) == 0 })
 }
 
+spec fn Unit.is_left_alone(self, point: Point) -> Bool {
+  @overrides.get(point) is none and not @is_interlocked(point)
+}
+
 // It has arrived, or has got nearer without going past.
 spec fn approaches(wanted: Int, from: Int, to: Int) -> Bool {
   to == wanted or from < to < wanted or wanted < to < from
@@ -50,4 +54,23 @@ pub proof fn a_room_at_its_limit_asks_for_fresh_air(unit: Unit, room: Room) {
   }
 
   prove 750 <= unit.targets(room).co2_limit <= 2000
+}
+
+// ## Outdoor air
+
+pub proof fn outdoor_air_is_chosen_only_when_it_helps(unit: Unit) {
+  claim if unit.shows(:free_cooling) != 0 {
+    unit.shows(:outdoor_temp) < unit.shows(:return_temp) - 10
+      and unit.shows(:supply_target) < unit.shows(:return_temp)
+      and any room: Room {
+        unit.demand(room).cooling > 0 and unit.room_shows(room, :demand) > 0
+      }
+  }
+}
+
+pub proof fn the_points_show_the_plan(unit: Unit) {
+  claim if control.plan(unit.readings()) returns plan {
+    unit.shows(:supply_target) == plan.supply_target
+      and unit.shows(:free_cooling) == if plan.is_free_cooling { 1 } else { 0 }
+  }
 }
