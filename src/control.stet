@@ -116,6 +116,16 @@ pub fn plan(readings: Readings) -> Plan {
   Plan { positions, supply_target, is_free_cooling: for_cooling > for_ventilation }
 }
 
+// The need that a room asks the most for, with a tie going to cooling, and then to heating.
+spec fn is_first_need(need: Need, demand: Demand) -> Bool {
+  Demand { cooling, heating, fresh_air } = demand
+  match need {
+    :cooling => cooling >= heating and cooling >= fresh_air
+    :heating => heating > cooling and heating >= fresh_air
+    :fresh_air => fresh_air > cooling and fresh_air > heating
+  }
+}
+
 // Returns none if no room asks for anything. A tie goes to the first room, and its first need.
 pub fn driver(demands: PerRoom<Demand>) -> Driver? {
   claim if result is some(named) {
@@ -125,6 +135,11 @@ pub fn driver(demands: PerRoom<Demand>) -> Driver? {
   claim every demand in demands {
     most = result?.level else 0
     demand.cooling <= most and demand.heating <= most and demand.fresh_air <= most
+  }
+
+  claim if result is some(named) {
+    (every at in 0..Int(named.room) { demands[at].level() < named.level })
+      and is_first_need(named.need, demands[Int(named.room)])
   }
 
   var leader: Driver? = none
@@ -161,3 +176,6 @@ expect driver([Demand {}; building.room_count]) is none
 
 expect driver([Demand { heating: 40, fresh_air: 40 }; building.room_count])
   == Driver { room: :lobby, need: :heating, level: 40 }
+
+expect driver([Demand { cooling: 40, heating: 40, fresh_air: 40 }; building.room_count])
+  == Driver { room: :lobby, need: :cooling, level: 40 }

@@ -157,6 +157,14 @@ test "why names the room that asks the most, and what for" {
   })
 }
 
+test "why tells a satisfied building from one whose fan hasn't started" {
+  with_server(1, () => {
+    expect ask("why") == "ok room=none reason=fan_stopped\n"
+    wait(1s)
+    expect ask("why") == "ok room=none reason=satisfied\n"
+  })
+}
+
 fn listen(client: Str, limit: Duration = 1s) -> Text { send(client, "", limit) }
 
 test "each watcher hears of a move by its own threshold, from its own last report" {

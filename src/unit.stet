@@ -59,13 +59,15 @@ fn Unit.step(edit self) {
     }
   }
 
-  // The outdoor damper goes where the unit has chosen.
+  // Left alone, the outdoor damper and the fan go where the unit has chosen.
   claim if @is_left_alone(:unit(:outdoor_damper)) {
-    approaches(
-      (old self).plan().positions.outdoor_damper,
-      from: (old self).shows(:outdoor_damper),
-      to: @shows(:outdoor_damper),
-    )
+    chosen = (old self).plan().positions.outdoor_damper
+    approaches(chosen, from: (old self).shows(:outdoor_damper), to: @shows(:outdoor_damper))
+  }
+
+  claim if @is_left_alone(:unit(:fan_speed)) {
+    chosen = (old self).plan().positions.fan
+    approaches(chosen, from: (old self).shows(:fan_speed), to: @shows(:fan_speed))
   }
 
   @equipment.move_toward(@with_overrides(@plan().positions))
@@ -160,6 +162,8 @@ fn Unit.readings(self) -> Readings {
 fn Unit.plan(self) -> Plan { control.plan(@readings()) }
 
 pub fn Unit.effort(self) -> Effort {
+  claim @explains(result)
+
   if @trip() is not none { return :freeze_trip }
   if @equipment.positions.fan == 0 { return :fan_stopped }
   :driven_by(control.driver(@readings().demands) else return :satisfied)

@@ -1,4 +1,6 @@
 // These tests run the whole simulation, and look at it through its points.
+import ./thermostat { Need }
+
 fn point_named(label: Str) -> Point { points.find(label) else panic("there's no {label}") }
 
 fn Unit.get(self, label: Str) -> Int { @value(point_named(label)) }
@@ -372,6 +374,30 @@ test "ventilation gives way to keep the mixed air at 7 °C" {
   var unit = unit_with([("outdoor.temp", -250), ("meeting.people", 50)])
   unit.run_minutes(60)
   expect unit.get("meeting.co2") > 1000 and 70 <= unit.get("mixed.temp") <= 75
+}
+
+test "a room's demand is what `why` gives for it, whichever need that's for" {
+  (label, value, need) = each(
+    ("corner.target", 200, Need.cooling),
+    ("corner.target", 240, Need.heating),
+    ("corner.people", 14, Need.fresh_air),
+  )
+
+  var unit = unit_with([(label, value)])
+  unit.run_minutes(10)
+  expect unit.effort()
+    == :driven_by(Driver { room: :corner, need, level: unit.get("corner.demand") })
+}
+
+test "with nothing asked of it, the fan runs at 30% and the dampers are 20% open" {
+  var unit = Unit.new()
+  for _ in 0..30 {
+    for room in Room.all { unit.set("{room.name}.target", unit.get("{room.name}.temp")) }
+    unit.run(1)
+  }
+
+  expect unit.get("fan.speed") == 30
+  expect Room.all.map(room => unit.get("{room.name}.damper")).min() == 20
 }
 
 // ## Any commands at all

@@ -74,3 +74,30 @@ pub proof fn the_points_show_the_plan(unit: Unit) {
       and unit.shows(:free_cooling) == if plan.is_free_cooling { 1 } else { 0 }
   }
 }
+
+// ## The driving room
+
+// Whether this is the answer to `why` that the points bear out.
+spec fn Unit.explains(self, effort: Effort) -> Bool {
+  is_tripped = @shows(:freeze_trip) > 0
+  is_running = not is_tripped and @shows(:fan_speed) > 0
+  match effort {
+    :freeze_trip => is_tripped
+    :fan_stopped => not is_tripped and not is_running
+    :satisfied => is_running and every room: Room { @room_shows(room, :demand) == 0 }
+    :driven_by(driver) => is_running
+      and driver.level > 0
+      and driver.level == @room_shows(driver.room, :demand)
+      and driver.level == @demand(driver.room).of(driver.need)
+      and every room: Room {
+        demand = @room_shows(room, :demand)
+        demand < driver.level or (demand == driver.level and Int(room) >= Int(driver.room))
+      }
+  }
+}
+
+pub proof fn the_named_room_sets_the_fan(unit: Unit) {
+  claim if unit.effort() returns :driven_by(driver) and unit.plan() returns plan {
+    plan.positions.fan == 30 + 70 * driver.level / 100
+  }
+}
