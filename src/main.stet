@@ -37,6 +37,9 @@ fn next_datagram(socket: net.Socket) -> tasks.Next<Datagram> {
 }
 
 fn answer(socket: net.Socket, datagram: Datagram) {
+  // A request that's refused commits nothing, even if the parser is what refuses it.
+  claim if protocol.Request.refuse called { shared_state.change never returned _ }
+
   request = protocol.parse_request(datagram.bytes) else return
   reply = {
     command = request.command()

@@ -210,6 +210,21 @@ test "a threshold has to be a whole number from 1 up" {
   })
 }
 
+test "a request that can't be parsed leaves the watches and the clock as they were" {
+  with_server(1, () => {
+    expect ask("watch server.people 2") == "ok server.people=0 number=1\n"
+    for request in ["watch server.people 0", "unwatch server.people 2", "unwatch server.peopl"] {
+      expect ask(request).starts_with("error ")
+    }
+
+    expect value_of("clock.seconds") == 28_800
+    expect ask("set server.people 1") == "ok\n"
+    expect listen("ann") == ""
+    expect send("bo", "set server.people 2") == "ok\n"
+    expect listen("ann") == "report server.people=2 number=2\n"
+  })
+}
+
 test "a watch that isn't renewed ends" {
   with_server(1, () => {
     expect send("bo", "watch server.people 1") == "ok server.people=0 number=1\n"

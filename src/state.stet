@@ -18,11 +18,40 @@ fn State.visit_tables(edit self, edit visitor: Visitor) { @watchers.visit(edit v
 
 pub fn new() -> SharedState<State> { shared_state.new(State {}, State.visit_tables) }
 
+spec fn State.allows(self, command: Command, caller: net.Peer) -> Bool {
+  match command {
+    :points | :read(_) | :overrides | :unwatch(_) | :why => true
+    :set(point, value) => point.range() is some(range) and range.low <= value <= range.high
+    :release(point) => point.range() is not none
+    :watch(_, _) => @watchers.size() < 1000 or @watchers.has(caller)
+    :reset(number) =>
+      @unit.trip() is none or (@unit.trip() == number and @unit.value(:unit(:freeze_temp)) >= 70)
+  }
+}
+
 // Returns what follows "ok" in the reply.
 pub fn State.carry_out(edit self, command: Command, caller: net.Peer, now: MonotonicTime) -> Text {
   // No other request ends a freeze trip, or starts one.
   claim @unit.trip() == old @unit.trip()
     or (command is :reset(number) and old @unit.trip() == number)
+
+  claim if fails { identical(self, old self) }
+
+  // A valid request is never refused.
+  claim succeeds == (old self).allows(command, caller)
+
+  // Asking and watching leave the simulation alone, and no other request touches a watch.
+  claim command is :set(_, _) | :release(_) | :reset(_) or identical(@unit, old @unit)
+  claim command is :watch(_, _) | :unwatch(_) or identical(@watchers, old @watchers)
+
+  // A request changes no override but the one that it names.
+  claim every point: Point {
+    @unit.overrides.get(point) == match command {
+      :set(named, value) if succeeds and named == point => value
+      :release(named) if named == point => none
+      else => (old @unit).overrides.get(point)
+    }
+  }
 
   match command {
     :points => points.all.map(protocol.description).join(" ")
