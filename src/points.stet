@@ -52,6 +52,9 @@ pub table RoomPoint | measure: Measure   | range: Range? {
 
 pub type Point = unit(UnitPoint) | room(Room, RoomPoint)
 
+// What the points read at one instant.
+pub type Values = Map<Point, Int>
+
 pub const all: List<Point> = UnitPoint.all.map(point => Point.unit(point))
   + Room.all.flat_map(room => RoomPoint.all.map(point => Point.room(room, point)))
 

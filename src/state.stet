@@ -2,11 +2,11 @@
 // panics, the state stays as it was.
 import net
 import shared_state { SharedState, Table, Visitor }
-import ./points { Point }
+import ./points { Point, Values }
 import ./protocol { Command }
 import ./refusal { Refusal }
 import ./unit { Unit }
-import ./watches { Report, Threshold, Watches }
+import ./watches { Report, Threshold, Watch, Watches }
 
 const max_watchers = 1000
 
@@ -43,6 +43,18 @@ pub fn State.carry_out(edit self, command: Command, caller: net.Peer, now: Monot
   // Asking and watching leave the simulation alone, and no other request touches a watch.
   claim command is :set(_, _) | :release(_) | :reset(_) or identical(@unit, old @unit)
   claim command is :watch(_, _) | :unwatch(_) or identical(@watchers, old @watchers)
+
+  // A request changes no other caller's watches.
+  claim every other: net.Peer {
+    other == caller or identical(@watchers.get(other), (old @watchers).get(other))
+  }
+
+  // Reading a point and asking why answer with what the unit shows.
+  claim if command is :read([point]) and succeeds {
+    result == protocol.reading(point, @unit.value(point))
+  }
+
+  claim if command is :why and succeeds { result == protocol.explanation(@unit.effort()) }
 
   // A request changes no override but the one that it names.
   claim every point: Point {
@@ -91,6 +103,10 @@ pub fn State.run(edit self, seconds: Int) {
 
 pub data Delivery { watcher: net.Peer, reports: List<Report> }
 
+spec fn State.watch_on(self, caller: net.Peer, point: Point) -> Watch? {
+  (try @watchers.get(caller)).on(point)
+}
+
 fn State.watch(
   edit self,
   caller: net.Peer,
@@ -98,6 +114,19 @@ fn State.watch(
   threshold: Threshold,
   now: MonotonicTime,
 ) -> Report {
+  // A new watch begins from the value that the caller would read, and a renewed one carries on.
+  claim if succeeds {
+    if (old self).watch_on(caller, point) is some(before) {
+      result == before.last
+    } else {
+      result.value == (old @unit).value(point) and result.number == 1
+    }
+  }
+
+  claim if succeeds {
+    @watch_on(caller, point) is some(kept) and kept.last == result and kept.threshold == threshold
+  }
+
   if @watchers.size() >= max_watchers and not @watchers.has(caller) {
     fail Refusal.too_many_watchers
   }
@@ -106,19 +135,72 @@ fn State.watch(
   @watchers.get_or_insert(caller, Watches.new()).watch(point, value, threshold, now)
 }
 
+spec fn State.owes(
+  self,
+  caller: net.Peer,
+  report: Report,
+  values: Values,
+  now: MonotonicTime,
+) -> Bool {
+  @watchers.get(caller) is some(watches) and watches.owes(report, values, now)
+}
+
+spec fn is_sent(deliveries: [Delivery], caller: net.Peer, report: Report) -> Bool {
+  any delivery in deliveries { delivery.watcher == caller and delivery.reports.has(report) }
+}
+
 // Returns the reports that are due, and forgets the callers who have no watches left.
 pub fn State.take_reports(edit self, now: MonotonicTime) -> List<Delivery> {
   // Watching leaves the simulation alone.
   claim identical(@unit, old @unit)
 
-  values = Map.of(points.all, point => (point, @unit.value(point)))
+  // Each caller is sent just what its own watches owe it, going by the values that it would read.
+  claim every caller: net.Peer {
+    every report: Report {
+      is_sent(result, caller, report)
+        == ((old @watchers).keys().has(caller)
+          and (old self).owes(caller, report, (old @unit).values(), now))
+    }
+  }
+
+  (values, watchers) = (@unit.values(), @watchers.keys())
   var deliveries = List<Delivery>()
-  for watcher in @watchers.keys() {
-    edit watches = @watchers.at_to_edit(watcher)
-    reports = watches.observe(values, now)
+  for at, watcher in watchers {
+    invariant every caller: net.Peer {
+      every report: Report {
+        was_owed = (old self).owes(caller, report, values, now)
+        is_done = watchers[..at].has(caller)
+        is_sent(deliveries, caller, report) == (was_owed and is_done)
+          and @owes(caller, report, values, now) == (was_owed and not is_done)
+      }
+    }
+
+    reports = @observe(watcher, values, now)
     if not reports.is_empty() { deliveries.push(Delivery { watcher, reports }) }
-    if watches.is_empty() { @watchers.remove(watcher) }
   }
 
   deliveries
+}
+
+fn State.observe(edit self, watcher: net.Peer, values: Values, now: MonotonicTime) -> List<Report> {
+  claim every report: Report {
+    result.has(report) == (old self).owes(watcher, report, values, now)
+  }
+
+  claim every report: Report { not @owes(watcher, report, values, now) }
+  claim every other: net.Peer {
+    other == watcher or identical(@watchers.get(other), (old @watchers).get(other))
+  }
+
+  // A watch that hasn't lapsed goes on, and measures from its latest report.
+  claim every point: Point {
+    if (old self).watch_on(watcher, point) is some(before) and before.is_live(now) {
+      @watch_on(watcher, point) is some(after) and (after == before or result.has(after.last))
+    }
+  }
+
+  edit watches = @watchers.at_to_edit(watcher)
+  reports = watches.observe(values, now)
+  if watches.is_empty() { @watchers.remove(watcher) }
+  reports
 }

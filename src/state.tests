@@ -1,4 +1,6 @@
 // These tests call the state directly, so there's no draft to hide what a refused request did.
+import tasks
+
 fn caller(number: Int) -> net.Peer { net.fake_sender([127, 0, 0, 1], u16(number)) }
 
 fn State.ask(edit self, request: Str, from: Int = 1) -> Text {
@@ -49,4 +51,96 @@ test "a full server still serves its watchers, and has room once one of them lea
   expect state.check_watches() == 0
   expect state.ask("watch lobby.people 1", from: 1001) == "lobby.people=5 number=1"
   expect state.ask("watch lobby.people 1", from: 7) fails Refusal.too_many_watchers
+}
+
+test "a watch on any point begins from what `read` gives, and reports what it gives later" {
+  var state = State {}
+  for setting in ["lobby.reheat 100", "fan.speed 100", "outdoor.mean 0"] {
+    state.tell("set {setting}")
+  }
+
+  var moved = List<Text>()
+  before = points.all.map(point => state.ask("read {point.label()}"))
+  for at, point in points.all {
+    expect state.ask("watch {point.label()} 1") == "{before[at]} number=1"
+  }
+
+  state.run(30)
+  for at, point in points.all {
+    after = state.ask("read {point.label()}")
+    if after != before[at] { moved.push("report {after} number=2\n") }
+  }
+
+  [delivery] = state.take_reports(Clock.monotonic()) else panic("one caller is watching")
+  expect moved.size > 20 and protocol.report_lines(delivery.reports) == moved.join("")
+}
+
+// ## Several callers, against a plain list of their watches
+
+type Caller = Int where 1 <= it <= 2
+type Place = meeting | server
+type Count = Int where 0 <= it <= 4
+type SmallThreshold = Int where 1 <= it <= 3
+type Minutes = Int where 0 <= it <= 5
+
+type Step =
+  | set(Place, Count)
+  | watch(Caller, Place, SmallThreshold)
+  | unwatch(Caller, Place)
+  | check_after(Minutes)
+
+data Watching { from: Caller, place: Place, threshold: Int, last: Int, number: Int, age: Int }
+
+test "each caller hears just what its own watches owe it" (steps: List<Step>) {
+  var state = State {}, model = List<Watching>(), people = [0, 0]
+  for step in steps + [Step.check_after(0)] {
+    match step {
+      :set(place, count) => {
+        state.tell("set {place.name}.people {count}")
+        people[Int(place)] = count
+      }
+      :watch(from, place, threshold) => {
+        fresh = Watching { from, place, threshold, last: people[Int(place)], number: 1, age: 0 }
+        had = copy model.first_where(each => each.from == from and each.place == place) else fresh
+        model.retain(each => each != had)
+        model.push(Watching { ..had, threshold, age: 0 })
+        expect state.ask("watch {place.name}.people {threshold}", from)
+          == "{place.name}.people={had.last} number={had.number}"
+      }
+      :unwatch(from, place) => {
+        state.tell("unwatch {place.name}.people", from)
+        model.retain(each => each.from != from or each.place != place)
+      }
+      :check_after(minutes) => {
+        _ = tasks.sleep(1m * minutes)
+        expect state.heard() == due(edit model, people, minutes)
+      }
+    }
+  }
+}
+
+fn due(edit model: List<Watching>, people: [Int], minutes: Int) -> List<Text> {
+  var lines = List<Text>()
+  for edit each in model {
+    each.age += minutes
+    value = people[Int(each.place)]
+    if each.age < 5 and max(value, each.last) - min(value, each.last) >= each.threshold {
+      each.last = value
+      each.number += 1
+      lines.push("{each.from} {each.place.name}.people={value} number={each.number}")
+    }
+  }
+
+  model.retain(each => each.age < 5)
+  lines.sorted()
+}
+
+fn State.heard(edit self) -> List<Text> {
+  @take_reports(Clock.monotonic())
+    .flat_map(delivery => {
+      from =
+        [1, 2].first_where(number => caller(number) == delivery.watcher) else panic("a stranger")
+      delivery.reports.map(report => "{from} {protocol.numbered_reading(report)}")
+    })
+    .sorted()
 }

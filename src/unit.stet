@@ -8,7 +8,7 @@ import ./ducts { Airflow }
 import ./equipment { Equipment, Positions }
 import ./measures { Percent, Temperature, thermometer, whole }
 import ./overrides { Overrides }
-import ./points { Point, RoomPoint, UnitPoint }
+import ./points { Point, RoomPoint, UnitPoint, Values }
 import ./space { Influences, Space }
 import ./thermostat { Demand, Targets, Thermostat }
 import ./weather
@@ -217,6 +217,12 @@ pub fn Unit.value(self, point: Point) -> Int {
     :unit(unit_point) => @unit_value(unit_point)
     :room(room, room_point) => @room_value(room, room_point)
   }
+}
+
+pub fn Unit.values(self) -> Values {
+  claim every point, value in result { value == @value(point) }
+
+  Map.of(points.all, point => (point, @value(point)))
 }
 
 fn Unit.unit_value(self, point: UnitPoint) -> Int {

@@ -1,5 +1,5 @@
 // One caller's watches, and the rule for when each reports.
-import ./points { Point }
+import ./points { Point, Values }
 
 // A caller that goes away can't say so over UDP, so a watch ends unless it's asked for again.
 const lease = 5m
@@ -48,6 +48,24 @@ pub fn Watch.observe(edit self, value: Int) -> Report? {
 
 // A caller has at most one watch on each point.
 pub type Watches { by_point: Map<Point, Watch> = Map() }
+  claim every point, watch in @by_point { watch.last.point == point }
+
+pub spec fn Watches.on(self, point: Point) -> Watch? { @by_point.get(point) }
+
+pub spec fn Watch.is_live(self, now: MonotonicTime) -> Bool { now < @expires }
+
+// It hasn't lapsed, and its point has moved by the threshold since its last report.
+pub spec fn Watch.is_due(self, value: Int, now: MonotonicTime) -> Bool {
+  @is_live(now) and (value >= @last.value + @threshold or value <= @last.value - @threshold)
+}
+
+// This is the report that's due next from these watches.
+pub spec fn Watches.owes(self, report: Report, values: Values, now: MonotonicTime) -> Bool {
+  @on(report.point) is some(watch)
+    and values.get(report.point) == report.value
+    and watch.is_due(report.value, now)
+    and report.number == watch.last.number + 1
+}
 
 pub fn Watches.new() -> Watches { Watches {} }
 
@@ -62,15 +80,42 @@ pub fn Watches.watch(
   threshold: Threshold,
   now: MonotonicTime,
 ) -> Report {
+  claim result == ((old self).on(point)?.last else Report { point, value, number: 1 })
+  claim @on(point) is some(kept) and kept.last == result and kept.threshold == threshold
+  claim every other: Point { other == point or @on(other) == (old self).on(other) }
+
   edit watch = @by_point.get_or_insert(point, Watch.new(point, value, threshold, now))
   watch.renew(threshold, now)
   watch.last
 }
 
-pub fn Watches.unwatch(edit self, point: Point) { @by_point.swap_remove(point) }
+pub fn Watches.unwatch(edit self, point: Point) {
+  claim @on(point) is none
+  claim every other: Point { other == point or @on(other) == (old self).on(other) }
+
+  @by_point.swap_remove(point)
+}
 
 // Ends the watches that have lapsed, and returns the reports that are due from the rest.
-pub fn Watches.observe(edit self, values: Map<Point, Int>, now: MonotonicTime) -> List<Report> {
+pub fn Watches.observe(edit self, values: Values, now: MonotonicTime) -> List<Report> {
+  claim every report in result { (old self).owes(report, values, now) }
+
+  // A watch that hasn't lapsed goes on. If it's due it reports, and measures from that report.
+  claim every point: Point {
+    if (old self).on(point) is some(before) and before.is_live(now) {
+      values.get(point) is some(value)
+        and @on(point) is some(after)
+        and after.threshold == before.threshold
+        and if before.is_due(value, now) {
+          result.has(after.last) and after.last.value == value
+        } else {
+          after == before
+        }
+    } else {
+      @on(point) is none
+    }
+  }
+
   @by_point.retain((_, watch) => now < watch.expires)
   var reports = List<Report>()
   for point, edit watch in @by_point {
