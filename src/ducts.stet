@@ -3,6 +3,8 @@
 // The rooms' ducts are in parallel, so they all have the same pressure across them. Each passes
 // its conductance times the square root of that pressure. The fan gives less pressure the more air
 // it moves, which is why one room's gain is another's loss.
+part ducts_rules
+
 import ./building { PerRoom, Room }
 import ./measures { Percent }
 
@@ -21,17 +23,41 @@ pub data Airflow {
 pub fn Airflow.total(self) -> F64 { @rooms.sum() }
 
 pub fn divide(fan: Percent, dampers: PerRoom<Percent>) -> Airflow {
-  conductances = building.per_room(room => conductance(room, dampers[Int(room)]))
+  // A room gets air exactly when the fan runs and its damper is open.
+  claim every room: Room {
+    flow = result.rooms[Int(room)]
+    if fan > 0 and dampers[Int(room)] > 0 { flow > 0.0 } else { flow == 0.0 }
+  }
 
-  // This is where the fan's curve meets the ducts':
-  //   pressure = shutoff_pressure * (speed² - (flow / free_flow)²)
-  //   flow = total conductance * √pressure
-  slack = shutoff_pressure * (conductances.sum() / free_flow).powi(2)
-  pressure = shutoff_pressure * measures.fraction(fan).powi(2) / (1.0 + slack)
+  conductances = conductances_at(dampers)
+  prove 0.0 <= conductances.sum() <= 501.0
+  pressure = pressure_at(fan, conductances.sum())
   Airflow { pressure, rooms: building.per_room(room => conductances[Int(room)] * pressure.sqrt()) }
 }
 
+// This is where the fan's curve meets the ducts':
+//   pressure = shutoff_pressure * (speed² - (flow / free_flow)²)
+//   flow = total conductance * √pressure
+fn pressure_at(fan: Percent, total: F64) -> F64 {
+  claim if 0.0 <= total <= 501.0 {
+    if fan == 0 { result == 0.0 } else { 1e-4 <= result <= 1000.0 }
+  }
+
+  slack = shutoff_pressure * (total / free_flow).powi(2)
+  shutoff_pressure * measures.fraction(fan).powi(2) / (1.0 + slack)
+}
+
+fn conductances_at(dampers: PerRoom<Percent>) -> PerRoom<F64> {
+  claim every room: Room {
+    identical(result[Int(room)], conductance(room, dampers[Int(room)]))
+  }
+
+  building.per_room(room => conductance(room, dampers[Int(room)]))
+}
+
 fn conductance(room: Room, damper: Percent) -> F64 {
+  claim if damper == 0 { result == 0.0 } else { 0.01 <= result <= 100.0 }
+
   opening = measures.fraction(damper)
   share = opening / (damper_authority + (1.0 - damper_authority) * opening * opening).sqrt()
   share * room.design_flow / design_pressure.sqrt()

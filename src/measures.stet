@@ -19,6 +19,7 @@ pub fn thermometer(degrees: F64) -> Temperature {
 
 pub fn whole(amount: F64) -> Int {
   claim if 0 < result < 1_000_000 { F64(result) - 1.0 <= amount <= F64(result) + 1.0 }
+  claim if amount == 0.0 { result == 0 }
 
   amount.round().to_int() else panic("the simulation's numbers are finite")
 }

@@ -19,6 +19,12 @@ pub proof fn freezing_trips_the_unit(unit: Unit) {
       and unit.shows(:cooling_valve) == 0)
 }
 
+pub proof fn a_shut_damper_passes_no_air(unit: Unit, room: Room) {
+  claim if unit.room_shows(room, :damper) == 0 or unit.shows(:fan_speed) == 0 {
+    unit.room_shows(room, :flow) == 0
+  }
+}
+
 // ## Overrides
 
 // The fan, dampers and valves, which take time to get where they're sent.
