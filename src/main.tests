@@ -49,10 +49,39 @@ test "replies, blanks and binary datagrams get no reply" {
   })
 }
 
+test "a request that's too long or isn't ASCII gets no reply, and isn't carried out" {
+  with_server(1, () => {
+    expect ask("set lobby.people 1".pad_end(4096)) == "ok\n"
+    expect ask("set lobby.people 2".pad_end(4097)) == ""
+    expect ask("set lobby.people 3 é") == ""
+    expect value_of("lobby.people") == 1
+  })
+}
+
 test "points lists each point's measure, and the range of those that can be set" {
   with_server(1, () => {
     expect ask("points").starts_with("ok clock.seconds:seconds outdoor.mean:tenths_c:-400..500 ")
   })
+}
+
+test "points gives every point that README.md lists" {
+  unit_points = """
+    clock.seconds:seconds outdoor.mean:tenths_c:-400..500 outdoor.temp:tenths_c:-400..500
+    outdoor.damper:percent:0..100 outdoor.free_cooling:flag return.temp:tenths_c return.co2:ppm
+    mixed.temp:tenths_c heating.valve:percent:0..100 freeze.temp:tenths_c freeze.trip:number
+    cooling.valve:percent:0..100 supply.temp:tenths_c supply.target:tenths_c
+    fan.speed:percent:0..100 fan.flow:liters_per_second fan.pressure:pascals
+    """
+  room_points = """
+    temp:tenths_c target:tenths_c:160..280 co2:ppm co2_limit:ppm:750..2000 people:people:0..50
+    demand:percent damper:percent:0..100 reheat:percent:0..100 flow:liters_per_second
+    """
+  var expected = "ok {unit_points.replace("\n", " ")}"
+  for room in ["lobby", "office", "meeting", "corner", "server"] {
+    for point in room_points.words() { expected.add(" {room}.{point}") }
+  }
+
+  with_server(1, () => { expect ask("points") == "{expected}\n" })
 }
 
 test "a value that's set holds for every caller until it's released" {
@@ -231,6 +260,29 @@ test "a watch that isn't renewed ends" {
     wait(5m)
     expect ask("set server.people 1") == "ok\n"
     expect listen("bo") == ""
+  })
+}
+
+test "points are checked ten times a second" {
+  with_server(3600, () => {
+    expect ask("watch clock.seconds 1") == "ok clock.seconds=28800 number=1\n"
+    for checks in 1..=10 {
+      expect listen("ann") == "report clock.seconds={28_800 + 360 * checks} number={checks + 1}\n"
+    }
+  })
+}
+
+test "simulated time keeps up at top speed" {
+  with_server(3600, () => {
+    wait(2s)
+    expect 7200 <= value_of("clock.seconds") - 28_800 <= 7200 + 720
+  })
+}
+
+test "a speed outside 1 to 3600 is refused" {
+  speed = each(0, 3601)
+  scenarios.run(main, autostart: false, () => {
+    expect scenarios.run_command("--port 8090 --speed {speed}").exit_code == 2
   })
 }
 

@@ -400,6 +400,38 @@ test "with nothing asked of it, the fan runs at 30% and the dampers are 20% open
   expect Room.all.map(room => unit.get("{room.name}.damper")).min() == 20
 }
 
+// ## What the other points show
+
+test "the return air is the rooms' air, by how much of it each one gets" {
+  var unit = unit_with([("meeting.people", 30), ("meeting.target", 280), ("lobby.damper", 0)])
+  unit.run_minutes(30)
+  for reading in ["temp", "co2"] {
+    carried = Room.all.sum(room => unit.get("{room.name}.{reading}") * unit.get("{room.name}.flow"))
+    expect (unit.get("return.{reading}") - carried / unit.get("fan.flow")).abs() <= 2
+  }
+}
+
+test "the fan's speed, flow and pressure are a point on its curve" {
+  var unit = unit_with([("fan.speed", each(40, 100))])
+  unit.run_minutes(5)
+  (speed, flow) = (F64(unit.get("fan.speed")) / 100.0, F64(unit.get("fan.flow")) / 1500.0)
+  expect (F64(unit.get("fan.pressure")) - 750.0 * (speed * speed - flow * flow)).abs() <= 2.0
+}
+
+test "every day has the same weather and people" {
+  var unit = Unit.new()
+  unit.run_minutes(24 * 60)
+  for _ in 0..24 {
+    first_day = Unit { seconds: unit.seconds % (24 * 3600) }
+    expect unit.hour() == first_day.hour()
+    for label in ["outdoor.temp", "lobby.people", "office.people", "meeting.people"] {
+      expect unit.get(label) == first_day.get(label)
+    }
+
+    unit.run_minutes(60)
+  }
+}
+
 // ## Any commands at all
 
 type Extreme = lowest | highest | released
@@ -422,7 +454,7 @@ fn Unit.expect_rules_hold(self) {
   expect @get("fan.speed") == 0 or Room.all.any(room => @get("{room.name}.damper") > 0)
   expect @get("freeze.temp") > 30 or @get("freeze.trip") > 0
   expect @get("freeze.trip") == 0 or (@get("fan.flow") == 0 and @get("outdoor.damper") == 0)
-  expect @get("outdoor.free_cooling") == 0 or @get("outdoor.temp") < @get("return.temp")
+  expect @get("outdoor.free_cooling") == 0 or @get("outdoor.temp") < @get("return.temp") - 10
   for room in Room.all {
     expect @get("{room.name}.co2") >= 420
     if @effort() is :driven_by(driver) { expect @get("{room.name}.demand") <= driver.level }
