@@ -13,6 +13,8 @@ fn State.tell(edit self, request: Str, from: Int = 1) { _ = @ask(request, from) 
 // Returns how many callers are due a report.
 fn State.check_watches(edit self) -> Int { @take_reports(Clock.monotonic()).size }
 
+fn State.summary(edit self) -> Text { "{@ask("read")} {@ask("overrides")} {@watchers.size()}" }
+
 fn with_most_watchers() -> State {
   var state = State {}
   for from in 1..=1000 { state.tell("watch server.people 1", from) }
@@ -33,10 +35,10 @@ test "no refused request changes anything" {
   var state = with_most_watchers()
   for setting in ["outdoor.temp -400", "outdoor.damper 100"] { state.tell("set {setting}") }
   while state.unit.trip() is none { state.run(1) }
-  before = (state.ask("read"), state.ask("overrides"))
+  before = state.summary()
 
   expect (state.ask(request, from: 1001) catch e { e.name }) == refusal.name
-  expect (state.ask("read"), state.ask("overrides")) == before
+  expect state.summary() == before
   state.tell("set server.people 1")
   expect state.check_watches() == 1000
 }
