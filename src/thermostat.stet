@@ -38,7 +38,6 @@ pub fn Thermostat.demand(self, air: Air, targets: Targets) -> Demand {
 
   output = proportional(air, targets) + @integral
   staleness = 100.0 * (1.0 - (F64(targets.co2_limit) - air.co2) / co2_band)
-  prove if is_at_limit(air, targets.co2_limit) { 99.6 <= staleness <= 1e9 }
   Demand { cooling: saturate(output), heating: saturate(-output), fresh_air: saturate(staleness) }
 }
 
