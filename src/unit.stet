@@ -36,8 +36,11 @@ pub fn Unit.new() -> Unit { Unit {} }
 // ## Time
 
 pub fn Unit.run(edit self, seconds: Int) {
-  // An override lasts until it's released.
+  claim @seconds == old @seconds + max(seconds, 0)
+
+  // Time ends neither an override nor a trip.
   claim identical(@overrides, old @overrides)
+  claim old @trip() is none or @trip() == old @trip()
 
   for _ in 0..seconds { @step() }
 }
@@ -221,6 +224,7 @@ pub fn Unit.value(self, point: Point) -> Int {
 
 pub fn Unit.values(self) -> Values {
   claim every point, value in result { value == @value(point) }
+  claim every point in points.all { result.has(point) }
 
   Map.of(points.all, point => (point, @value(point)))
 }
