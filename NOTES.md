@@ -17,6 +17,7 @@
 7. A request that's refused changes nothing.
 
 ## Other rules
+- The freeze sensor lags its air, and follows two thirds of a change in half a minute.
 - A trip can't be reset until the freeze sensor reads 7 °C. A reset with no trip succeeds and does nothing.
 - Overrides are still accepted during a trip, and those that it outranks take effect after the reset.
 - The fan starts again by itself once a room's damper opens.

@@ -73,16 +73,24 @@ Reading the fan, a damper or a valve gives where it really is. Dampers and valve
 
 ## What's proved, and what's tested
 
-Proved:
-- The fan's speed is 0 whenever every room's damper is shut, whatever is commanded.
-- Given a freeze reading of 3 °C or less, the unit trips. While it's tripped, the fan is off, the outdoor damper and cooling valve are shut, and the heating valve is open. Neither time nor any request ends a trip, but a reset that names it.
-- Given its readings, the unit chooses outdoor air for cooling only if a room wants cooling and that air is over a degree cooler than the return air, and never so much as to undershoot the supply target. Otherwise it asks for no more than ventilation needs.
-- Given the rooms' demands, the one that's picked as driving the unit has the greatest, and it sets the fan speed that the unit asks for.
-- Given its point's value, a watch makes a report exactly when that has moved by the threshold since its last one.
-- An override is accepted exactly when it's in its point's range.
+These are proved for any commands, and of the values that a caller reads. The first seven follow the rules in NOTES.md.
 
-The rest is only tested. That includes dividing the air, the temperatures and stale air, taking the readings and showing them as points, parsing requests, and renewing watches and delivering their reports. The sensors' range is checked at run time.
+1. `fan.speed` is 0 whenever every room's damper reads 0.
+2. `freeze.temp` never reads 3 °C or less without a trip. During one, the fan is off, the outdoor damper and cooling valve are shut, and the heating valve is open. Neither time nor any request ends a trip, but a reset that names it once the sensor reads 7 °C. No two trips have the same number. Which air the sensor feels is only tested.
+3. `outdoor.free_cooling` is 1 only if a room asks for cooling and `outdoor.temp` is over a degree below `return.temp`. The unit then asks for no more outdoor air than would reach `supply.target`, and otherwise for no more than ventilation needs. Left alone, the damper moves toward what the unit asks for. When a room asks for cooling is only tested.
+4. A new watch begins from its point's value. Each check makes a report for a caller exactly when one of its own watches, which hasn't lapsed, has moved by the threshold since its last report. The report has the point's value and the next number. This takes it that the library's table lists every watcher. When checks happen, when a watch lapses and sending the reports are only tested.
+5. A room's flow reads 0 if its damper is shut or the fan is off. At the same fan speed, opening one damper lessens the air of every other room that has any, though its reading may round to the same. How much each room gets is only tested.
+6. The room that `why` names has the greatest `ROOM.demand`, with ties settled as NOTES.md says, and sets the fan speed that the unit asks for. It names no room exactly when there's a trip, the fan is stopped or every demand is 0, and tells those apart. The reply's words are only tested.
+7. A refused request changes nothing, whichever it is. Once it's parsed, a request is refused only for a read-only point, a value out of range, a reset that's early or names another trip, or a 1,001st watcher. The ranges themselves are only tested.
+
+Also proved:
+- An override lasts until its own point is set or released. The fan, a damper or a valve moves toward it every second, unless rule 1 or 2 outranks it, and any other point shows it at once. A room at its CO₂ limit asks for all the fresh air that it can.
+- While the fan is stopped without a trip, the outdoor damper and both coils move toward shut, unless they're overridden.
+
+The rest is only tested. That includes the temperatures and stale air, the weather and the people, how fast things move, which sensor each point shows, parsing requests, the text of replies, and keeping time.
+
+It's checked at run time that the simulation's numbers are finite and its temperatures are from -100 to 200 °C, and the proofs say nothing past that. The server would stop if they weren't. Tests run days of the worst weather and crowds without that happening.
 
 ## The source
 
-main.stet has the socket and the clock, protocol.stet the text, and state.stet carries out requests, with watches.stet and overrides.stet. unit.stet is the simulation. Each second, thermostat.stet says what each room asks for, control.stet and intake.stet plan, equipment.stet moves within its interlocks, and ducts.stet, air.stet and space.stet do the physics. building.stet and weather.stet are the made-up world.
+main.stet has the socket and the clock, protocol.stet the text, and state.stet carries out requests, with watches.stet and overrides.stet. unit.stet is the simulation. Each second, thermostat.stet says what each room asks for, control.stet and intake.stet plan, equipment.stet moves within its interlocks, and ducts.stet, air.stet and space.stet do the physics. building.stet and weather.stet are the made-up world. unit_rules.stet and ducts_rules.stet hold only proofs.
