@@ -77,7 +77,7 @@ These are proved for any commands, and of the values that a caller reads. The fi
 
 1. `fan.speed` is 0 whenever every room's damper reads 0.
 2. `freeze.temp` never reads 3 °C or less without a trip. During one, the fan is off, the outdoor damper and cooling valve are shut, and the heating valve is open. Neither time nor any request ends a trip, but a reset that names it once the sensor reads 7 °C. No two trips have the same number. Which air the sensor feels is only tested.
-3. `outdoor.free_cooling` is 1 only if a room asks for cooling and `outdoor.temp` is over a degree below `return.temp`. The unit then asks for no more outdoor air than would reach `supply.target`, and otherwise for no more than ventilation needs. Left alone, the damper moves toward what the unit asks for. When a room asks for cooling is only tested.
+3. `outdoor.free_cooling` is 1 only if a room asks for cooling and `outdoor.temp` is over a degree below `return.temp`. The unit then never asks for so much outdoor air as to undershoot `supply.target`, and otherwise it asks for no more than ventilation needs. Left alone, the damper moves toward what the unit asks for. When a room asks for cooling is only tested.
 4. A new watch begins from its point's value. Each check makes a report for a caller exactly when one of its own watches, which hasn't lapsed, has moved by the threshold since its last report. The report has the point's value and the next number. This takes it that the library's table lists every watcher. When checks happen, when a watch lapses and sending the reports are only tested.
 5. A room's flow reads 0 if its damper is shut or the fan is off. At the same fan speed, opening one damper lessens the air of every other room that has any, though its reading may round to the same. How much each room gets is only tested.
 6. The room that `why` names has the greatest `ROOM.demand`, with ties settled as NOTES.md says, and sets the fan speed that the unit asks for. It names no room exactly when there's a trip, the fan is stopped or every demand is 0, and tells those apart. The reply's words are only tested.
