@@ -301,3 +301,52 @@ test "a shutdown is prompt" {
     expect since.exit_codes() == [0] and checkpoint().at - since.at < 1000
   })
 }
+
+// ## A busy socket
+
+// Each datagram takes a while to go out, and the server's other tasks may run meanwhile. On a real
+// socket that happens when there are many reports to send.
+type BusyUdp { report_time: Duration, reply_time: Duration }
+
+BusyUdp is Udp {
+  fn reply(self, socket: net.Socket, to: net.Peer, bytes: [u8]) -> Udp.reply {
+    _ = tasks.sleep(if bytes.starts_with("report ") { @report_time } else { @reply_time })
+    Udp.reply(socket, to, bytes)
+  }
+
+  forward listen, connect, connect_public, write, write_all, send, send_public
+  forward receive, receive_now, reply_all, close
+}
+
+fn with_busy_server(report_time: Duration, reply_time: Duration, scenario: fn()) {
+  scenarios.run(
+    () => with Udp = BusyUdp { report_time, reply_time } { main() },
+    settings: ["--port", "8090"],
+    () => {
+      for client in ["ann", "bo"] { udp_connect_to(client, 8090) }
+      scenario()
+    },
+  )
+}
+
+// Sends a request, and returns the lines that arrive, up to and including its reply.
+fn exchange(client: Str, request: Str) -> List<Text> {
+  var heard = send(client, request, 5s)
+  while heard.lines().last() is some(line) and line.starts_with("report ") {
+    heard.add(send(client, "", 5s))
+  }
+
+  heard.lines().map(line => Text(line))
+}
+
+test "a report from a watch that has ended isn't taken for one from the next" {
+  with_busy_server(report_time: 500ms, reply_time: 0ms, () => {
+    expect ask("watch server.people 1") == "ok server.people=0 number=1\n"
+    expect ask("set server.people 1") == "ok\n"
+    wait(2 * tick)  // The report is now waiting to go out.
+
+    expect exchange("ann", "unwatch server.people").last() == "ok"
+    expect ask("watch server.people 40") == "ok server.people=1 number=1\n"
+    expect listen("ann") == ""
+  })
+}
