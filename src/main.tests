@@ -350,3 +350,80 @@ test "a report from a watch that has ended isn't taken for one from the next" {
     expect listen("ann") == ""
   })
 }
+
+type Count = Int where 0 <= it <= 4
+type SmallThreshold = Int where 1 <= it <= 3
+type Lag = Int where 0 <= it <= 3  // in ticks
+type Act = set(Count) | watch(SmallThreshold) | unwatch | pause(Lag)
+
+// What a caller knows of its watch on server.people, from the lines that have reached it.
+data Known { threshold: Int, value: Int, number: Int }
+
+fn reading_in(line: Str) -> (Int, Int) {
+  [value, number] = line.words().filter_map(word => word.cut('=').1?.to_int())
+    else panic("{line} has a value and a number")
+  (value, number)
+}
+
+fn hear_report(edit known: Known?, line: Str) {
+  before = known else panic("{line} came with no watch")
+  (value, number) = reading_in(line)
+  expect number == before.number + 1 and (value - before.value).abs() >= before.threshold
+  known = Known { ..before, value, number }
+}
+
+// Takes in the reports that come before the request's reply, and returns the reply.
+fn ask_and_hear(client: Str, request: Str, edit known: Known?) -> Text {
+  var lines = exchange(client, request)
+  reply = lines.pop() else panic("{request} got no reply")
+  for line in lines { hear_report(edit known, line) }
+  reply
+}
+
+fn play(client: Str, acts: [Act]) -> Known? {
+  var known: Known? = none
+  for act in acts {
+    match act {
+      :set(count) => expect ask_and_hear(client, "set server.people {count}", edit known) == "ok"
+      :watch(threshold) => {
+        reply = ask_and_hear(client, "watch server.people {threshold}", edit known)
+        (value, number) = reading_in(reply)
+        expect if known is some(had) {
+          (value, number) == (had.value, had.number)
+        } else {
+          number == 1
+        }
+
+        known = Known { threshold, value, number }
+      }
+      :unwatch => {
+        expect ask_and_hear(client, "unwatch server.people", edit known) == "ok"
+        known = none
+      }
+      :pause(ticks) => wait(tick * ticks)
+    }
+  }
+
+  known
+}
+
+test "callers that act at once hear just what the threshold rule says, however slow the socket" (
+  ann: [Act; 8],
+  bo: [Act; 8],
+  report_lag: Lag,
+  reply_lag: Lag,
+) {
+  with_busy_server(tick * report_lag, tick * reply_lag, () => {
+    callers = [("ann", ann), ("bo", bo)]
+    endings = tasks.map(callers, ((client, acts)) => play(client, acts))
+
+    // Once it's quiet, nobody is left a threshold or more out of date.
+    wait(2s)
+    for at, (client, _) in callers {
+      var known = copy endings[at]
+      reply = ask_and_hear(client, "read server.people", edit known)
+      people = reply.cut('=').1?.to_int() else panic("the reply is a reading")
+      if known is some(last) { expect (people - last.value).abs() < last.threshold }
+    }
+  })
+}
