@@ -5,6 +5,7 @@
 import cli
 import io
 import net
+import semaphore
 import serving
 import shared_state
 import tasks
@@ -26,6 +27,20 @@ data Options is cli.Cli {
 }
 
 data Datagram { sender: net.Peer, bytes: List<u8> }
+
+shared port Turn = semaphore.Semaphore
+
+// Sending can wait, and another task could then change the state and tell of that first. So each
+// request, and each check of the watches, has a turn to itself until its datagrams have gone out.
+// Turns are given in order, and are skipped only when the server is stopping.
+fn in_turn(work: fn()) {
+  semaphore.with_permit(Turn, f: work) catch _ {}
+}
+
+// No datagram goes out but in a turn that has read a request or checked the watches.
+claim before Udp.reply(_, _, _) inside in_turn {
+  protocol.parse_request called or shared_state.change called
+}
 
 fn next_datagram(socket: net.Socket) -> tasks.Next<Datagram> {
   var bytes = List<u8>()
@@ -58,9 +73,10 @@ fn answer(socket: net.Socket, datagram: Datagram) {
 // Returns true if it was canceled, and false if the socket failed.
 fn answer_requests(socket: net.Socket) -> Bool {
   tasks.workers<Datagram>(
+    max_tasks: 1,  // so that a flood waits in the socket, and not in line ahead of the reports
     limits: tasks.request_limits,
     () => next_datagram(socket),
-    datagram => answer(socket, datagram),
+    datagram => in_turn(() => answer(socket, datagram)),
   )
   tasks.is_canceled()
 }
@@ -81,12 +97,12 @@ fn keep_time(socket: net.Socket, speed: Speed) {
     seconds = min(due - simulated, max_seconds_per_tick)
     shared_state.change(Shared, (state, _) => state.run(seconds))
     simulated += seconds
-    send_reports(socket)
+    in_turn(() => send_reports(socket))
   }
 }
 
 fn serve(socket: net.Socket, speed: Speed) -> Bool {
-  with Shared = state.new() {
+  with Shared = state.new(), Turn = semaphore.Semaphore.new(1) {
     tasks.cancel_when(() => answer_requests(socket), () => keep_time(socket, speed))
   }
 }
