@@ -55,6 +55,12 @@ test "a full server still serves its watchers, and has room once one of them lea
   expect state.ask("watch lobby.people 1", from: 7) fails Refusal.too_many_watchers
 }
 
+test "a caller's place is free as soon as it's told that its last watch has ended" {
+  var state = with_most_watchers()
+  state.tell("unwatch server.people", from: 7)
+  expect state.ask("watch lobby.people 1", from: 1001) == "lobby.people=5 number=1"
+}
+
 test "a watch on any point begins from what `read` gives, and reports what it gives later" {
   var state = State {}
   for setting in ["lobby.reheat 100", "fan.speed 100", "outdoor.mean 0"] {
