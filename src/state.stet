@@ -13,6 +13,10 @@ const max_watchers = 1000
 pub shared port Shared = SharedState<State>
 
 pub type State { unit: Unit = Unit.new(), watchers: Table<net.Peer, Watches> = Table() }
+  // Only a caller who has a watch takes a place among the watchers.
+  claim every caller: net.Peer {
+    if @watchers.get(caller) is some(watches) { not watches.is_empty() }
+  }
 
 fn State.visit_tables(edit self, edit visitor: Visitor) { @watchers.visit(edit visitor) }
 
