@@ -85,7 +85,7 @@ pub fn State.carry_out(edit self, command: Command, caller: net.Peer, now: Monot
       .join(" ")
     :watch(point, threshold) => protocol.numbered_reading(@watch(caller, point, threshold, now))
     :unwatch(point) => {
-      @watchers.get_to_edit(caller)?.unwatch(point)
+      @unwatch(caller, point)
       ""
     }
     :why => protocol.explanation(@unit.effort())
@@ -137,6 +137,17 @@ fn State.watch(
 
   value = @unit.value(point)
   @watchers.get_or_insert(caller, Watches.new()).watch(point, value, threshold, now)
+}
+
+fn State.unwatch(edit self, caller: net.Peer, point: Point) {
+  claim @watch_on(caller, point) is none
+  claim every other: Point {
+    other == point or @watch_on(caller, other) == (old self).watch_on(caller, other)
+  }
+
+  edit watches = @watchers.get_to_edit(caller) else return
+  watches.unwatch(point)
+  if watches.is_empty() { @watchers.remove(caller) }
 }
 
 spec fn State.owes(
