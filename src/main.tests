@@ -31,6 +31,13 @@ test "points are read by name, and a reply repeats its request's tag" {
   })
 }
 
+test "a tag comes back as it was written, with leading zeros or however long" {
+  tag = each("007", "18446744073709551616")
+  with_server(1, () => {
+    expect ask("{tag} read server.people") == "{tag} ok server.people=0\n"
+  })
+}
+
 test "a bad request is told what's wrong" {
   with_server(1, () => {
     expect ask("7 read attic.temp") == "7 error unknown_point there's no point with that name\n"
