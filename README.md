@@ -32,7 +32,7 @@ It listens on 127.0.0.1, and starts a new building at 08:00 each time. `--speed`
 
 ## Requests
 
-A request is one datagram of ASCII words, of up to 4,096 bytes. The reply is one line, `ok …` or `error NAME explanation` (src/refusal.stet has the names). Begin a request with a number, as in `7 read fan.speed`, and its reply begins with the same one. If no reply comes, ask again, since every request is safe to repeat.
+A request is one datagram of ASCII words, of up to 4,096 bytes. The reply is one line, `ok …` or `error NAME explanation` (src/refusal.stet has the names). Begin a request with a number, as in `7 read fan.speed`, and its reply begins with the same digits. If no reply comes, ask again, since every request is safe to repeat.
 
 | Request | What it does |
 |-|-|

@@ -10,8 +10,8 @@ pub const max_request_size = 4096
 // The words that the server's own datagrams begin with.
 const server_words: List<Text> = ["ok", "error", "report"]
 
-// A caller may put a number first, which the reply repeats.
-pub data Request { tag: u64?, words: List<Text> }
+// A caller may put a number first, which the reply repeats as it was written.
+pub data Request { tag: Text?, words: List<Text> }
 
 pub type Command =
   | points
@@ -29,8 +29,8 @@ pub type Command =
 pub fn parse_request(datagram: [u8]) -> Request? {
   if not datagram.all(byte => byte is ' '..='~' or byte.is_space()) { return none }
   var words = (try datagram.utf8()).words().map(word => Text(word))
-  tag = (try words.first()).to_u64()
-  if tag is not none { _ = words.remove(0) }
+  is_tagged = (try words.first()).bytes.all(byte => byte.is_digit())
+  tag: Text? = if is_tagged { words.remove(0) } else { none }
   if words.first() is some(verb) and server_words.has(verb) { return none }
   Request { tag, words }
 }
