@@ -31,13 +31,13 @@ data Datagram { sender: net.Peer, bytes: List<u8> }
 shared port Turn = semaphore.Semaphore
 
 // Sending can wait, and another task could then change the state and tell of that first. So each
-// request, and each check of the watches, has a turn to itself until its datagrams have gone out.
+// request, and each tick of the clock, has a turn to itself until its datagrams have gone out.
 // Turns are given in order, and are skipped only when the server is stopping.
 fn in_turn(work: fn()) {
   semaphore.with_permit(Turn, f: work) catch _ {}
 }
 
-// No datagram goes out but in a turn that has read a request or checked the watches.
+// No datagram goes out but in a turn that has read a request or changed the state.
 claim before Udp.reply(_, _, _) inside in_turn {
   protocol.parse_request called or shared_state.change called
 }
@@ -95,9 +95,12 @@ fn keep_time(socket: net.Socket, speed: Speed) {
   while tasks.sleep(tick) is :woke {
     due = ((Clock.monotonic() - started) * speed).seconds()
     seconds = min(due - simulated, max_seconds_per_tick)
-    shared_state.change(Shared, (state, _) => state.run(seconds))
+    in_turn(() => {
+      shared_state.change(Shared, (state, _) => state.run(seconds))
+      send_reports(socket)
+    })
+
     simulated += seconds
-    in_turn(() => send_reports(socket))
   }
 }
 
