@@ -60,6 +60,16 @@ pub fn State.carry_out(edit self, command: Command, caller: net.Peer, now: Monot
 
   claim if command is :why and succeeds { result == protocol.explanation(@unit.effort()) }
 
+  // A watch, its end or a reset that's answered has taken effect.
+  claim if command is :watch(point, threshold) and succeeds {
+    @watch_on(caller, point) is some(kept)
+      and kept.threshold == threshold
+      and result == protocol.numbered_reading(kept.last)
+  }
+
+  claim if command is :unwatch(point) { @watch_on(caller, point) is none }
+  claim if command is :reset(_) and succeeds { @unit.trip() is none }
+
   // A request changes no override but the one that it names.
   claim every point: Point {
     @unit.overrides.get(point) == match command {
