@@ -2,7 +2,7 @@
 
 ## Open questions
 - **Should a room whose damper is held shut still drive the unit?** It does, as a starved room would in a real building. With `server.damper` set to 0 on a 5 °C day, the unit runs the fan flat out and chooses outdoor air for that room, which gets none of it, while the other four reheat. If "only when it would help" rules that out, the unit could ignore such a room.
-- **May a room that's below its target ask for cooling?** It may, since its thermostat remembers how much cooling it has needed. After every target is raised from 17 to 19 °C, the unit goes on choosing outdoor air for ten minutes while every room is below 19 °C. Clearing that memory when a target changes would stop that, but a room would then overshoot.
+- **May a room that's below its target ask for cooling?** It may, since its thermostat remembers how much cooling it has needed. After every target is raised from 17 to 19 °C, the unit goes on choosing outdoor air for ten minutes while every room is below 19 °C. The alternative is to clear that memory when a target changes.
 - **Is the room that drives the unit the one that drives its fan?** Yes. So `why` can name a room that wants heat while the cooling coil works for another. It could name a room for the fan, the coils and the outdoor air each.
 - **Should a freeze trip outlast a restart?** It doesn't. Nothing is saved, and starting the program begins a new simulated building.
 - **What does a whole-number threshold count?** The point's own unit. Every point is a whole number, and temperatures are in tenths of a degree, so a threshold of 5 is half a degree.
