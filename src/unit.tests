@@ -7,6 +7,16 @@ fn Unit.get(self, label: Str) -> Int { @value(point_named(label)) }
 
 fn Unit.set(edit self, label: Str, value: Int) { @overrides.set(point_named(label), value) }
 
+fn Unit.release(edit self, label: Str) { @overrides.release(point_named(label)) }
+
+fn Unit.set_each(edit self, point: Str, value: Int) {
+  for room in Room.all { @set("{room.name}.{point}", value) }
+}
+
+fn Unit.get_each(self, point: Str) -> List<Int> {
+  Room.all.map(room => @get("{room.name}.{point}"))
+}
+
 fn Unit.run_minutes(edit self, minutes: Int) { @run(60 * minutes) }
 
 fn unit_with(settings: [(Str, Int)]) -> Unit {
@@ -398,6 +408,65 @@ test "with nothing asked of it, the fan runs at 30% and the dampers are 20% open
 
   expect unit.get("fan.speed") == 30
   expect Room.all.map(room => unit.get("{room.name}.damper")).min() == 20
+}
+
+// ## Rooms that are shut off
+
+test "a hot room that's shut off doesn't drive the unit, until it's released" {
+  var unit = unit_with([("outdoor.temp", 50), ("server.damper", 0)])
+  unit.run_minutes(120)
+  expect unit.get("server.demand") == 0 and unit.get("server.temp") > 250
+  expect unit.effort() is not :driven_by(Driver { room: :server, .. })
+  expect unit.get("fan.speed") < 70 and unit.get("supply.target") > 180
+
+  unit.release("server.damper")
+  expect unit.effort() == :driven_by(Driver { room: :server, need: :cooling, level: 100 })
+  unit.run_minutes(60)
+  expect 217 <= unit.get("server.temp") <= 223
+}
+
+test "a room whose damper is held at 1 still drives the unit" {
+  var unit = unit_with([("outdoor.temp", 50), ("server.damper", 1)])
+  unit.run_minutes(120)
+  expect unit.effort() == :driven_by(Driver { room: :server, need: :cooling, level: 100 })
+  expect unit.get("fan.speed") == 100
+}
+
+test "a stale room that's shut off asks for no fresh air, until it's released" {
+  var unit = unit_with([("meeting.people", 20), ("meeting.damper", 0)])
+  unit.run_minutes(60)
+  expect unit.get("meeting.co2") > 3000 and unit.get("meeting.demand") == 0
+  expect unit.effort() is not :driven_by(Driver { room: :meeting, .. })
+
+  unit.set_each("damper", 0)
+  unit.run(100)
+  expect unit.get_each("demand") == [0, 0, 0, 0, 0] and unit.effort() == :fan_stopped
+
+  unit.release("meeting.damper")
+  expect unit.get("meeting.demand") == 100
+  unit.run_minutes(1)
+  expect unit.get("fan.speed") == 100
+}
+
+test "a room asks for heat until its damper is both set to 0 and reads 0" {
+  var unit = unit_with([("corner.target", 280)])
+  expect unit.get("corner.damper") == 0 and unit.get("corner.demand") == 100
+  unit.run(100)
+
+  unit.set("corner.damper", 0)
+  unit.run(99)
+  expect unit.get("corner.damper") == 1 and unit.get("corner.demand") == 100
+  unit.run(1)
+  expect unit.get("corner.demand") == 0 and unit.get("corner.reheat") == 100
+  unit.run(100)
+  expect unit.get("corner.reheat") == 0
+
+  unit.set("corner.reheat", 40)
+  unit.run(100)
+  expect unit.get("corner.reheat") == 40
+
+  unit.set("corner.damper", 1)
+  expect unit.get("corner.damper") == 0 and unit.get("corner.demand") == 100
 }
 
 // ## What the other points show
