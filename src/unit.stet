@@ -73,6 +73,13 @@ fn Unit.step(edit self) {
     approaches(chosen, from: (old self).shows(:fan_speed), to: @shows(:fan_speed))
   }
 
+  // Left alone, the reheat valve of a room that's shut off moves toward shut.
+  claim every room: Room {
+    if (old self).shows_shut_off(room) and @is_left_alone(:room(room, :reheat)) {
+      approaches(0, from: (old self).room_shows(room, :reheat), to: @room_shows(room, :reheat))
+    }
+  }
+
   @equipment.move_toward(@with_overrides(@plan().positions))
   @move_air()
   for at, room in Room.all { @thermostats[at].step(@spaces[at].air, @targets(room)) }

@@ -469,6 +469,22 @@ test "a room asks for heat until its damper is both set to 0 and reads 0" {
   expect unit.get("corner.damper") == 0 and unit.get("corner.demand") == 100
 }
 
+test "nothing that's set in a room that's shut off shows outside it while the fan runs" {
+  (room, extreme) = (each(Room.all), each(Extreme.lowest, Extreme.highest))
+  var usual = unit_with([("outdoor.temp", each(-100, 50, 300)), ("{room.name}.damper", 0)])
+  var changed = copy usual
+  for point in [RoomPoint.target, :co2_limit, :people, :reheat] {
+    changed.command(:room(room, point), extreme)
+  }
+
+  usual.run_minutes(10)
+  changed.run_minutes(10)
+  for point in points.all {
+    if point is :room(owner, _) and owner == room { continue }
+    expect changed.value(point) == usual.value(point)
+  }
+}
+
 // ## What the other points show
 
 test "the return air is the rooms' air, by how much of it each one gets" {

@@ -62,6 +62,20 @@ pub proof fn a_room_at_its_limit_asks_for_fresh_air(unit: Unit, room: Room) {
   prove 750 <= unit.targets(room).co2_limit <= 2000
 }
 
+// ## What a room asks for
+
+spec fn Unit.shows_shut_off(self, room: Room) -> Bool {
+  @overrides.get(:room(room, :damper)) == 0 and @room_shows(room, :damper) == 0
+}
+
+pub proof fn a_room_that_is_shut_off_asks_for_nothing(unit: Unit, room: Room) {
+  claim if unit.shows_shut_off(room) {
+    unit.room_shows(room, :demand) == 0 and unit.readings().demands[Int(room)] == Demand {}
+  }
+
+  claim if unit.effort() returns :driven_by(driver) { not unit.shows_shut_off(driver.room) }
+}
+
 // ## Outdoor air
 
 pub proof fn outdoor_air_is_chosen_only_when_it_helps(unit: Unit) {
@@ -69,7 +83,9 @@ pub proof fn outdoor_air_is_chosen_only_when_it_helps(unit: Unit) {
     unit.shows(:outdoor_temp) < unit.shows(:return_temp) - 10
       and unit.shows(:supply_target) < unit.shows(:return_temp)
       and any room: Room {
-        unit.demand(room).cooling > 0 and unit.room_shows(room, :demand) > 0
+        unit.demand(room).cooling > 0
+          and unit.room_shows(room, :demand) > 0
+          and not unit.shows_shut_off(room)
       }
   }
 }
