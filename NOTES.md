@@ -1,7 +1,6 @@
 # Notes
 
 ## Open questions
-- **Should a room whose damper is held shut still drive the unit?** It does, as a starved room would in a real building. With `server.damper` set to 0 on a 5 °C day, the unit runs the fan flat out and chooses outdoor air for that room, which gets none of it, while the other four reheat. If "only when it would help" rules that out, the unit could ignore such a room.
 - **May a room that's below its target ask for cooling?** It may, since its thermostat remembers how much cooling it has needed. After every target is raised from 17 to 19 °C, the unit goes on choosing outdoor air for ten minutes while every room is below 19 °C. The alternative is to clear that memory when a target changes.
 - **Is the room that drives the unit the one that drives its fan?** Yes. So `why` can name a room that wants heat while the cooling coil works for another. It could name a room for the fan, the coils and the outdoor air each.
 - **Should a freeze trip outlast a restart?** It doesn't. Nothing is saved, and starting the program begins a new simulated building.
@@ -13,11 +12,12 @@
 ## Rules that must always hold
 1. The fan never runs while every room's damper is shut, whatever I command.
 2. A freeze trip stops the fan and shuts out the outdoor air, and stays until I reset that trip.
-3. The unit chooses outdoor air for cooling only when a room wants cooling and that air is cooler than the air it replaces.
+3. The unit chooses outdoor air for cooling only when a room that isn't shut off asks for cooling, and that air is cooler than the air it replaces.
 4. A point that I watch reports when it has moved by my threshold since its last report, and never sooner.
 5. The rooms share one fan's air: a shut damper passes none, and opening one takes air from the others.
 6. The room that's named as driving the unit is the one that asks the most of it.
 7. A request that's refused changes nothing.
+8. A room that's shut off asks nothing of the unit, even past its CO₂ limit. It's shut off while its damper is set to 0 and also reads 0.
 
 ## Other rules
 - The freeze sensor lags its air, and follows two thirds of a change in half a minute.
@@ -26,6 +26,8 @@
 - The fan starts again by itself once a room's damper opens.
 - Left to itself, the fan runs at 30% or more, and each room's damper is at least 20% open, day and night.
 - While the fan is stopped without a trip, the unit shuts the outdoor damper and both coils, unless they're overridden.
+- A room that's shut off goes on warming, cooling and going stale, and its thermostat goes on running. Its reheat valve moves toward shut, unless that's overridden. It asks again as soon as its damper is released or set above 0.
+- While the fan is stopped, the return air is an even mix of all five rooms' air, even that of one that's shut off.
 - Ventilation takes at least 10% outdoor air, but gives way to keep the mixed air at 7 °C. So a crowded room can pass its CO₂ limit in winter.
 - Whether outdoor air would help goes by temperature alone, since there's no humidity.
 - `outdoor.free_cooling` and `why` give the unit's own choice, even while a caller overrides the damper or the running fan.

@@ -145,7 +145,13 @@ fn Unit.targets(self, room: Room) -> Targets {
   }
 }
 
+// No air can reach the room, and none will until a caller says so.
+fn Unit.is_shut_off(self, room: Room) -> Bool {
+  @equipment.positions.room_dampers[Int(room)] == 0 and @overrides.get(:room(room, :damper)) == 0
+}
+
 fn Unit.demand(self, room: Room) -> Demand {
+  if @is_shut_off(room) { return Demand {} }
   @thermostats[Int(room)].demand(@spaces[Int(room)].air, @targets(room))
 }
 

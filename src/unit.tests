@@ -153,7 +153,7 @@ test "a trip holds through days of warm weather, and the rooms recover after a r
 }
 
 test "a starved room drives the fan to full speed, until it gets its air back" {
-  var unit = unit_with([("server.damper", 0)])
+  var unit = unit_with([("server.damper", 1)])
   unit.run_minutes(30)
   expect unit.effort() == :driven_by(Driver { room: :server, need: :cooling, level: 100 })
   expect unit.get("fan.speed") == 100

@@ -56,7 +56,7 @@ pub proof fn other_overrides_show_at_once(unit: Unit, point: Point) {
 // A CO₂ limit isn't only shown. It's the one that the room goes by.
 pub proof fn a_room_at_its_limit_asks_for_fresh_air(unit: Unit, room: Room) {
   claim if unit.room_shows(room, :co2_limit) <= unit.room_shows(room, :co2) < 1_000_000 {
-    unit.demand(room).fresh_air == 100
+    unit.demand(room).fresh_air == 100 or unit.shows_shut_off(room)
   }
 
   prove 750 <= unit.targets(room).co2_limit <= 2000
@@ -69,11 +69,14 @@ spec fn Unit.shows_shut_off(self, room: Room) -> Bool {
 }
 
 pub proof fn a_room_that_is_shut_off_asks_for_nothing(unit: Unit, room: Room) {
-  claim if unit.shows_shut_off(room) {
-    unit.room_shows(room, :demand) == 0 and unit.readings().demands[Int(room)] == Demand {}
+  claim if unit.shows_shut_off(room) { unit.room_shows(room, :demand) == 0 }
+  claim if unit.shows_shut_off(room) and unit.readings() returns readings {
+    readings.demands[Int(room)] == Demand {}
   }
 
-  claim if unit.effort() returns :driven_by(driver) { not unit.shows_shut_off(driver.room) }
+  claim if unit.shows_shut_off(room) and unit.effort() returns :driven_by(driver) {
+    driver.room != room
+  }
 }
 
 // ## Outdoor air
