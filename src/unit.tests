@@ -485,6 +485,58 @@ test "nothing that's set in a room that's shut off shows outside it while the fa
   }
 }
 
+// ## Rooms that are past their targets
+
+fn at_noon_with(outdoor: Int, target: Int) -> Unit {
+  var unit = unit_with([("outdoor.temp", outdoor)])
+  unit.set_each("target", target)
+  unit.run_minutes(4 * 60)
+  unit
+}
+
+test "outdoor air isn't chosen for rooms that are all too cold after their targets are raised" {
+  var unit = at_noon_with(outdoor: 50, target: 170)
+  unit.set_each("target", 190)
+  expect unit.get("outdoor.free_cooling") == 0
+  for _ in 0..3600 {
+    unit.run(1)
+    if unit.get_each("temp").all(temp => temp <= 185) {
+      expect unit.get("outdoor.free_cooling") == 0
+    }
+  }
+
+  for temp in unit.get_each("temp") { expect 186 <= temp <= 194 }
+}
+
+test "rooms that are too warm after their targets are lowered aren't heated" {
+  var unit = at_noon_with(outdoor: -100, target: 260)
+  unit.set_each("target", 245)
+  expect unit.effort() is not :driven_by(Driver { need: :heating, .. })
+  for _ in 0..3600 {
+    (temps, valves) = (unit.get_each("temp"), unit.get_each("reheat"))
+    unit.run(1)
+    for at, valve in unit.get_each("reheat") {
+      if temps[at] >= 250 { expect valve == 0 or valve < valves[at] }
+    }
+  }
+
+  for temp in unit.get_each("temp") { expect 241 <= temp <= 249 }
+}
+
+test "a room that a crowd has left isn't cooled on and on, and settles smoothly" {
+  var unit = unit_with([("meeting.people", 30)]), jumps = 0
+  unit.run_minutes(4 * 60)
+  unit.set("meeting.people", 0)
+  for _ in 0..2 * 3600 {
+    before = unit.get("meeting.demand")
+    unit.run(1)
+    if (unit.get("meeting.demand") - before).abs() > 5 { jumps += 1 }
+    if unit.get("meeting.temp") <= 215 { expect unit.demand(:meeting).cooling == 0 }
+  }
+
+  expect jumps <= 10 and 217 <= unit.get("meeting.temp") <= 223
+}
+
 // ## What the other points show
 
 test "the return air is the rooms' air, by how much of it each one gets" {
