@@ -73,9 +73,10 @@ fn Unit.step(edit self) {
     approaches(chosen, from: (old self).shows(:fan_speed), to: @shows(:fan_speed))
   }
 
-  // Left alone, the reheat valve of a room that's shut off moves toward shut.
+  // Left alone, the reheat valve of a room that's shut off or too warm moves toward shut.
   claim every room: Room {
-    if (old self).shows_shut_off(room) and @is_left_alone(:room(room, :reheat)) {
+    if ((old self).shows_shut_off(room) or (old self).shows_too_warm(room))
+        and @is_left_alone(:room(room, :reheat)) {
       approaches(0, from: (old self).room_shows(room, :reheat), to: @room_shows(room, :reheat))
     }
   }
