@@ -1,7 +1,6 @@
 # Notes
 
 ## Open questions
-- **May a room that's below its target ask for cooling?** It may, since its thermostat remembers how much cooling it has needed. After every target is raised from 17 to 19 °C, the unit goes on choosing outdoor air for ten minutes while every room is below 19 °C. The alternative is to clear that memory when a target changes.
 - **Is the room that drives the unit the one that drives its fan?** Yes. So `why` can name a room that wants heat while the cooling coil works for another. It could name a room for the fan, the coils and the outdoor air each.
 - **Should a freeze trip outlast a restart?** It doesn't. Nothing is saved, and starting the program begins a new simulated building.
 - **What does a whole-number threshold count?** The point's own unit. Every point is a whole number, and temperatures are in tenths of a degree, so a threshold of 5 is half a degree.
@@ -18,6 +17,7 @@
 6. The room that's named as driving the unit is the one that asks the most of it.
 7. A request that's refused changes nothing.
 8. A room that's shut off asks nothing of the unit, even past its CO₂ limit. It's shut off while its damper is set to 0 and also reads 0.
+9. No room asks for cooling when it reads half a degree or more below its target, or for heat when it reads that much above, whatever put it there.
 
 ## Other rules
 - The freeze sensor lags its air, and follows two thirds of a change in half a minute.
@@ -26,6 +26,8 @@
 - The fan starts again by itself once a room's damper opens.
 - Left to itself, the fan runs at 30% or more, and each room's damper is at least 20% open, day and night.
 - While the fan is stopped without a trip, the unit shuts the outdoor damper and both coils, unless they're overridden.
+- A room may go on asking for cooling just below its target, but the most that it may ask for falls smoothly to nothing at half a degree, and so does heat above it. Its call for fresh air doesn't depend on its temperature.
+- A thermostat takes some minutes to forget what its room used to need, so after a target changes, a room may ask for nothing for a while.
 - A room that's shut off goes on warming, cooling and going stale, and its thermostat goes on running. Its reheat valve moves toward shut, unless that's overridden. It asks again as soon as its damper is released or set above 0.
 - While the fan is stopped, the return air is an even mix of all five rooms' air, even that of one that's shut off.
 - Ventilation takes at least 10% outdoor air, but gives way to keep the mixed air at 7 °C. So a crowded room can pass its CO₂ limit in winter.

@@ -14,6 +14,8 @@ pub fn celsius(temperature: Temperature) -> F64 { F64(temperature) / 10.0 }
 
 // What a thermometer shows for `degrees` Celsius.
 pub fn thermometer(degrees: F64) -> Temperature {
+  claim -101.0 <= degrees <= 201.0 and (degrees - F64(result) / 10.0).abs() <= 0.0501
+
   Temperature.of(whole(degrees * 10.0)) else panic("nothing in the building gets that hot or cold")
 }
 

@@ -6,6 +6,17 @@ const gain = 30.0            // percent for each degree from the target
 const integral_time = 900.0  // seconds, for a steady error to double the response
 const co2_band = 300.0       // ppm below the limit, where a room starts to ask for fresh air
 
+// This many degrees from its target, a room's reading rounds to half a degree.
+const fade_band = 0.45
+
+// A room that has stopped asking has to come a little nearer before it starts again, or one that
+// needs less than a percent would flick between 0 and 1.
+const resting_fade_band = 0.44
+
+// Seconds for the integral to lose two thirds of what the fade holds back. If it went at once, a
+// room that still needs most of it would overshoot.
+const unwind_time = 300.0
+
 pub data Targets { temperature: Temperature = 220, co2_limit: Int = 1000 }
 
 pub data Demand { cooling: Percent = 0, heating: Percent = 0, fresh_air: Percent = 0 }
@@ -24,7 +35,7 @@ pub fn Demand.of(self, need: Need) -> Percent {
 
 // A proportional-integral loop, whose output runs from -100 for full heating to 100 for full
 // cooling.
-pub type Thermostat { integral: F64 = 0.0 }
+pub type Thermostat { integral: F64 = 0.0, is_resting: Bool = false }
 
 pub fn Thermostat.new() -> Thermostat { Thermostat {} }
 
@@ -35,25 +46,68 @@ spec fn is_at_limit(air: Air, limit: Int) -> Bool {
 
 pub fn Thermostat.demand(self, air: Air, targets: Targets) -> Demand {
   claim if is_at_limit(air, targets.co2_limit) { result.fresh_air == 100 }
+  claim if measures.thermometer(air.temperature) returns reading {
+    (reading - targets.temperature > -5 or result.cooling == 0)
+      and (reading - targets.temperature < 5 or result.heating == 0)
+  }
 
-  output = proportional(air, targets) + @integral
+  error = degrees_above_target(air, targets)
+  output = @faded(gain * error + @integral, error)
   staleness = 100.0 * (1.0 - (F64(targets.co2_limit) - air.co2) / co2_band)
   Demand { cooling: saturate(output), heating: saturate(-output), fresh_air: saturate(staleness) }
 }
 
 // Moves on by one second. The integral stands still while the output is at its limit, or a room
-// that has been starved of air would overshoot for hours afterward.
+// that has been starved of air would overshoot for hours afterward. It unwinds while the output is
+// faded, or a room would linger half a degree from its target.
 pub fn Thermostat.step(edit self, air: Air, targets: Targets) {
-  push = proportional(air, targets)
-  if (push + @integral).abs() < 100.0 { @integral += push / integral_time }
+  error = degrees_above_target(air, targets)
+  output = gain * error + @integral
+  asked = @faded(output, error)
+  if output.abs() < 100.0 { @integral += gain * error / integral_time }
+  @integral -= (output - asked) / unwind_time
+  @is_resting = saturate(asked.abs()) == 0
 }
 
-fn proportional(air: Air, targets: Targets) -> F64 {
-  gain * (air.temperature - measures.celsius(targets.temperature))
+fn degrees_above_target(air: Air, targets: Targets) -> F64 {
+  claim if measures.thermometer(air.temperature) returns reading {
+    (reading - targets.temperature > -5 or result <= -0.449)
+      and (reading - targets.temperature < 5 or result >= 0.449)
+  }
+
+  error = air.temperature - measures.celsius(targets.temperature)
+  spec target = targets.temperature
+  prove if measures.thermometer(air.temperature) returns reading {
+    (reading - target > -5 or F64(reading) <= F64(target) - 5.0)
+      and (reading - target < 5 or F64(reading) >= F64(target) + 5.0)
+  }
+
+  prove if measures.thermometer(air.temperature) returns reading {
+    if F64(reading) <= F64(target) - 5.0 { error <= -0.449 }
+  }
+
+  prove if measures.thermometer(air.temperature) returns reading {
+    if F64(reading) >= F64(target) + 5.0 { error >= 0.449 }
+  }
+
+  error
+}
+
+// The most cooling that a room may ask for falls from all of it at its target to none at
+// `fade_band` below, and so does heating above. A sudden cutoff would make it flick on and off.
+fn Thermostat.faded(self, output: F64, error: F64) -> F64 {
+  claim if error <= -0.449 { not (result >= 0.4) }
+  claim if error >= 0.449 { not (result <= -0.4) }
+
+  band = if @is_resting { resting_fade_band } else { fade_band }
+  most_cooling = max(100.0 * (1.0 + error / band), 0.0)
+  most_heating = max(100.0 * (1.0 - error / band), 0.0)
+  min(max(output, -most_heating), most_cooling)
 }
 
 fn saturate(output: F64) -> Percent {
   claim if 99.6 <= output <= 1e9 { result == 100 }
+  claim output >= 0.4 or result == 0
 
   output.round().to_int_clamped(0, 100)
 }
@@ -63,3 +117,9 @@ expect Thermostat.new().demand(Air { temperature: 23.0, co2: 700.0 }, Targets {}
 
 expect Thermostat.new().demand(Air { temperature: 12.0, co2: 850.0 }, Targets {})
   == Demand { heating: 100, fresh_air: 50 }
+
+test "cooling fades out below the target, and heating above it" {
+  (error, cooling) = each((2.0, 80.0), (0.0, 80.0), (-0.225, 50.0), (-0.45, 0.0), (-2.0, 0.0))
+  expect Thermostat.new().faded(80.0, error) == cooling
+  expect Thermostat.new().faded(-80.0, -error) == -cooling
+}

@@ -73,17 +73,23 @@ fn Unit.step(edit self) {
     approaches(chosen, from: (old self).shows(:fan_speed), to: @shows(:fan_speed))
   }
 
-  // Left alone, the reheat valve of a room that's shut off or too warm moves toward shut.
+  // Left alone, a room's reheat valve goes to the heat that it asks for, and so shuts with none.
   claim every room: Room {
-    if ((old self).shows_shut_off(room) or (old self).shows_too_warm(room))
-        and @is_left_alone(:room(room, :reheat)) {
-      approaches(0, from: (old self).room_shows(room, :reheat), to: @room_shows(room, :reheat))
+    if @is_left_alone(:room(room, :reheat)) {
+      asked = (old self).demand(room).heating
+      approaches(asked, from: (old self).room_shows(room, :reheat), to: @room_shows(room, :reheat))
     }
   }
 
   @equipment.move_toward(@with_overrides(@plan().positions))
   @move_air()
-  for at, room in Room.all { @thermostats[at].step(@spaces[at].air, @targets(room)) }
+  spec moved = @equipment
+  for at, room in Room.all {
+    invariant identical(@equipment, moved) and identical(@overrides, old @overrides)
+
+    @thermostats[at].step(@spaces[at].air, @targets(room))
+  }
+
   @seconds += 1
 }
 
@@ -119,6 +125,11 @@ fn Unit.stages(self) -> Stages {
 }
 
 fn Unit.move_air(edit self) {
+  // Air moves no equipment, except by tripping the unit.
+  claim @trip() is not none or identical(@equipment, old @equipment)
+  claim @equipment.positions.room_dampers == old @equipment.positions.room_dampers
+  claim @equipment.positions.reheat_valves == old @equipment.positions.reheat_valves
+
   (outdoor, stages, airflow) = (@outdoor_air(), @stages(), @airflow())
   for at, room in Room.all {
     influences = Influences {

@@ -531,10 +531,61 @@ test "a room that a crowd has left isn't cooled on and on, and settles smoothly"
     before = unit.get("meeting.demand")
     unit.run(1)
     if (unit.get("meeting.demand") - before).abs() > 5 { jumps += 1 }
-    if unit.get("meeting.temp") <= 215 { expect unit.demand(:meeting).cooling == 0 }
+    expect unit.get("meeting.temp") > 215 or unit.demand(:meeting).cooling == 0
   }
 
   expect jumps <= 10 and 217 <= unit.get("meeting.temp") <= 223
+}
+
+test "a room stops asking as soon as a release leaves it past its target" {
+  (outdoor, target, need) = each((300, 200, Need.cooling), (-200, 240, Need.heating))
+  var unit = at_noon_with(outdoor, target)
+  expect unit.demand(:corner).of(need) > 20
+  unit.release("corner.target")
+  expect unit.demand(:corner).of(need) == 0
+}
+
+test "a room that's just past its target goes on asking for what holds it there" {
+  (outdoor, past, need) = each((300, -2, Need.cooling), (-200, 2, Need.heating))
+  var unit = at_noon_with(outdoor, target: 220)
+  before = unit.demand(:corner).of(need)
+  unit.set("corner.target", unit.get("corner.temp") - past)
+  expect unit.demand(:corner).of(need) > before / 2
+}
+
+test "rooms that are left half a degree from their targets settle without flicking" {
+  (outdoor, shift) = (each(-100, 50, 300), each(-10, -5, 5, 10))
+  var unit = at_noon_with(outdoor, target: 220), flicks = [0; building.room_count]
+  unit.set_each("target", 220 + shift)
+  need = if shift > 0 { Need.cooling } else { Need.heating }
+  for _ in 0..3600 {
+    before = building.per_room(room => unit.demand(room).of(need))
+    unit.run(1)
+    for at, room in Room.all {
+      after = unit.demand(room).of(need)
+      expect (after - before[at]).abs() <= 5
+      is_at_edge = 4 <= (unit.value(:room(room, :temp)) - 220 - shift).abs() <= 6
+      if is_at_edge and (after == 0) != (before[at] == 0) { flicks[at] += 1 }
+    }
+  }
+
+  for count in flicks { expect count <= 3 }
+  for temp in unit.get_each("temp") { expect (temp - 220 - shift).abs() <= 4 }
+}
+
+test "a room half a degree warm that needs under a percent of heat doesn't flick" {
+  var unit = unit_with([("outdoor.temp", -122), ("corner.people", 15)]), starts = 0
+  for at, target in [200, 202, 201, 201, 203] { unit.set("{Room.all[at].name}.target", target) }
+  unit.run_minutes(10 * 60)
+  unit.set("corner.people", 0)
+  unit.set_each("target", 198)
+  for _ in 0..15 * 60 {
+    before = unit.demand(:server).heating
+    unit.run(1)
+    if before == 0 and unit.demand(:server).heating > 0 { starts += 1 }
+  }
+
+  expect starts <= 1
 }
 
 // ## What the other points show

@@ -79,17 +79,12 @@ pub proof fn a_room_that_is_shut_off_asks_for_nothing(unit: Unit, room: Room) {
   }
 }
 
-spec fn Unit.shows_too_cold(self, room: Room) -> Bool {
-  @room_shows(room, :temp) <= @room_shows(room, :target) - 5
-}
-
-spec fn Unit.shows_too_warm(self, room: Room) -> Bool {
-  @room_shows(room, :temp) >= @room_shows(room, :target) + 5
-}
-
 pub proof fn no_room_asks_to_go_further_from_its_target(unit: Unit, room: Room) {
-  claim if unit.shows_too_cold(room) { unit.demand(room).cooling == 0 }
-  claim if unit.shows_too_warm(room) { unit.demand(room).heating == 0 }
+  claim if unit.value(:room(room, :temp)) returns temp {
+    target = unit.room_shows(room, :target)
+    (temp > target - 5 or unit.demand(room).cooling == 0)
+      and (temp < target + 5 or unit.demand(room).heating == 0)
+  }
 }
 
 // ## Outdoor air
@@ -102,7 +97,6 @@ pub proof fn outdoor_air_is_chosen_only_when_it_helps(unit: Unit) {
         unit.demand(room).cooling > 0
           and unit.room_shows(room, :demand) > 0
           and not unit.shows_shut_off(room)
-          and not unit.shows_too_cold(room)
       }
   }
 }
