@@ -46,6 +46,8 @@ pub fn Unit.run(edit self, seconds: Int) {
 }
 
 fn Unit.step(edit self) {
+  claim old @trip() is none or @trip() == old @trip()
+
   // Whatever a caller has set moves toward that, and stays there, unless an interlock outranks it.
   claim every point: Point {
     if is_actuator(point) and @overrides.get(point) is some(wanted) and not @is_interlocked(point) {
@@ -125,7 +127,8 @@ fn Unit.stages(self) -> Stages {
 }
 
 fn Unit.move_air(edit self) {
-  // Air moves no equipment, except by tripping the unit.
+  // Air moves no equipment, except by tripping the unit, and ends no trip.
+  claim old @trip() is none or @trip() == old @trip()
   claim @trip() is not none or identical(@equipment, old @equipment)
   claim @equipment.positions.room_dampers == old @equipment.positions.room_dampers
   claim @equipment.positions.reheat_valves == old @equipment.positions.reheat_valves
