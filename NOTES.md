@@ -1,12 +1,7 @@
 # Notes
 
 ## Open questions
-- **Is the room that drives the unit the one that drives its fan?** Yes. So `why` can name a room that wants heat while the cooling coil works for another. It could name a room for the fan, the coils and the outdoor air each.
-- **Should a freeze trip outlast a restart?** It doesn't. Nothing is saved, and starting the program begins a new simulated building.
-- **What does a whole-number threshold count?** The point's own unit. Every point is a whole number, and temperatures are in tenths of a degree, so a threshold of 5 is half a degree.
-- **Who makes up the weather and the occupancy?** The server does, and a caller can override either.
-- **May a caller open the outdoor damper when that doesn't help?** Yes. The rule about outdoor air binds the unit's own choice. The rules about the fan and the freeze trip bind callers too.
-- **Should other machines be able to call?** They can't. The spec has no sign-in and UDP senders can be forged, so it listens on the loopback address only.
+None.
 
 ## Rules that must always hold
 1. The fan never runs while every room's damper is shut, whatever I command.
@@ -20,6 +15,12 @@
 9. No room asks for cooling when it reads half a degree or more below its target, or for heat when it reads that much above, whatever put it there.
 
 ## Other rules
+- `why` names the one room that sets the fan. So it can name a room that wants heat while the cooling coil works for another.
+- A restart begins a new building, so no trip outlasts it.
+- A threshold counts in the point's own unit, so for a temperature, 5 is half a degree.
+- The server makes up the weather and the people, and a caller may override either.
+- A caller may open the outdoor damper when that doesn't help. Rule 3 binds only the unit's own choice, while rules 1 and 2 bind callers too.
+- The server listens on the loopback address only.
 - The freeze sensor lags its air, and follows two thirds of a change in half a minute.
 - A trip can't be reset until the freeze sensor reads 7 °C. A reset with no trip succeeds and does nothing.
 - Overrides are still accepted during a trip, and those that it outranks take effect after the reset.
