@@ -71,20 +71,25 @@ Every value is a whole number. Temperatures are in tenths of a degree Celsius, s
 
 Reading the fan, a damper or a valve gives where it really is. Dampers and valves take 100 simulated seconds from end to end, and the fan takes 50.
 
+To shut a room off, set its damper to 0. Once the damper reads 0, the room asks for nothing, until the damper is released or set above 0.
+
 ## What's proved, and what's tested
 
-These are proved for any commands, and of the values that a caller reads. The first seven follow the rules in NOTES.md.
+These are proved for any commands, and of the values that a caller reads. The first nine follow the rules in NOTES.md.
 
 1. `fan.speed` is 0 whenever every room's damper reads 0.
 2. `freeze.temp` never reads 3 °C or less without a trip. During one, the fan is off, the outdoor damper and cooling valve are shut, and the heating valve is open. Neither time nor any request ends a trip, but a reset that names it once the sensor reads 7 °C. No two trips have the same number, until the server is restarted. Which air the sensor feels is only tested.
-3. `outdoor.free_cooling` is 1 only if a room asks for cooling and `outdoor.temp` is over a degree below `return.temp`. The unit then never asks for so much outdoor air as to undershoot `supply.target`, and otherwise it asks for no more than ventilation needs. Left alone, the damper moves toward what the unit asks for. When a room asks for cooling is only tested.
+3. `outdoor.free_cooling` is 1 only if a room that isn't shut off asks for cooling and `outdoor.temp` is over a degree below `return.temp`. The unit then never asks for so much outdoor air as to undershoot `supply.target`, and otherwise it asks for no more than ventilation needs. Left alone, the damper moves toward what the unit asks for.
 4. A new watch begins from its point's value, with the threshold that was asked for, and `unwatch` ends it. Each check makes a report for a caller exactly when one of its own watches, which hasn't lapsed, has moved by the threshold since its last report. The report has the point's value and the next number. This takes it that the library's table lists every watcher. When checks happen, when a watch lapses, and sending the reports in order with the replies are only tested.
 5. A room's flow reads 0 if its damper is shut or the fan is off. At the same fan speed, opening one damper lessens the air of every other room that has any, though its reading may round to the same. How much each room gets is only tested.
 6. The room that `why` names has the greatest `ROOM.demand`, with ties settled as NOTES.md says, and sets the fan speed that the unit asks for. It names no room exactly when there's a trip, the fan is stopped or every demand is 0, and tells those apart. The reply's words are only tested.
 7. A refused request changes nothing, whichever it is. Once it's parsed, a request is refused only for a read-only point, a value out of range, a reset that's early or names another trip, or a 1,001st watcher. Only callers who have a watch count as watchers. The ranges themselves are only tested.
+8. While a room's damper is set to 0 and reads 0, its `ROOM.demand` is 0, `why` doesn't name it, and the unit plans as for a room that asks for nothing. That nothing set in it shows outside it while the fan runs is only tested.
+9. A room whose `ROOM.temp` is 5 or more below its target asks for no cooling, and one that's 5 or more above asks for no heat. That a room does ask for the cooling or heat that it needs, and settles at its target without flicking, is only tested.
 
 Also proved:
-- An override lasts until its own point is set or released. The fan, a damper or a valve moves toward it every second, unless rule 1 or 2 outranks it, and any other point shows it at once. A room at its CO₂ limit asks for all the fresh air that it can.
+- An override lasts until its own point is set or released. The fan, a damper or a valve moves toward it every second, unless rule 1 or 2 outranks it, and any other point shows it at once. A room at its CO₂ limit asks for all the fresh air that it can, unless it's shut off.
+- Unless it's overridden, a room's reheat valve moves toward the heat that the room asks for. So it moves toward shut in a room that's shut off, or half a degree too warm.
 - While the fan is stopped without a trip, the outdoor damper and both coils move toward shut, unless they're overridden.
 
 The rest is only tested. That includes the temperatures and stale air, the weather and the people, how fast things move, which sensor each point shows, parsing requests, the text of replies, and keeping time.
