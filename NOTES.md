@@ -13,6 +13,8 @@ None.
 7. A request that's refused changes nothing.
 8. A room that's shut off asks nothing of the unit, even past its CO₂ limit. It's shut off while its damper is set to 0 and also reads 0.
 9. No room asks for cooling when it reads half a degree or more below its target, or for heat when it reads that much above, whatever put it there.
+10. A trial can be repeated. On a server that stays paused from its start, the same requests at the same simulated times give the same readings and reports, however the time between is split into advances, and however long I wait, so long as no watch lapses.
+11. While paused, the clock moves only by an advance, never backward, and never past that advance's TIME or the first second that meets its `until`.
 
 ## Other rules
 - `why` names the one room that sets the fan. So it can name a room that wants heat while the cooling coil works for another.
@@ -38,6 +40,11 @@ None.
 - A tie in `why` goes to the first room in README.md's order, and to cooling, then heating, then fresh air.
 - Of two writes to a point, the later to arrive wins, even if it's a delayed copy.
 - A watch's first reply counts as its first report. Changing its threshold keeps measuring from its last report.
-- A move that's undone between two checks isn't reported.
+- While the clock runs, a move that's undone between two checks isn't reported.
+- The request that pauses the clock, and the one that starts it again, both count as made while paused, so their reports follow their replies at once.
+- While paused, lowering a watch's threshold brings any report that it makes due straight after the reply.
+- The old speed counts up to the moment that a new one is set, so the clock may move on a little just before a pause is answered. If the server has stalled, it makes up at most a simulated hour then, and drops the rest.
+- An advance with several faults is refused for its words first, and then for its TIME, POINT and VALUE in that order. As in other requests, a number that doesn't fit in 64 bits is a `bad_number`.
+- An advance's reports are in order of time for each caller. One caller may hear of a later second before another hears of an earlier one.
 - At most 1,000 callers can have watches at once. More get `too_many_watchers`. A place is free as soon as its caller ends its last watch, or at the next check if that watch lapses.
 - A datagram gets no reply if it's blank, too long or not ASCII text, or if its first word after any number is `ok`, `error` or `report`.
