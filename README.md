@@ -21,10 +21,10 @@ It listens on 127.0.0.1, and starts a new building at 08:00 each time. `--speed`
     sleep 10
     ask why                       # ok room=meeting reason=fresh_air demand=67, or so
 
-    ask watch freeze.trip 1       # ok freeze.trip=0 number=1
+    ask watch freeze.trip 1       # ok freeze.trip=0 number=1 at=29400, or so
     ask set outdoor.damper 100
     ask set outdoor.temp -250
-    hear                          # report freeze.trip=1 number=2
+    hear                          # report freeze.trip=1 number=2 at=29550, or so
     ask unwatch freeze.trip
     ask release outdoor.damper
     sleep 1
@@ -43,10 +43,10 @@ A request is one datagram of ASCII words, of up to 4,096 bytes. The reply is one
 | `overrides` | Lists what has been set |
 | `why` | Names the room that asks the most of the unit, its `reason` (`cooling`, `heating` or `fresh_air`) and its `demand`. With `room=none`, the reason is `satisfied`, `fan_stopped` or `freeze_trip` |
 | `reset TRIP` | Clears the freeze trip whose number is in `freeze.trip` |
-| `watch POINT THRESHOLD` | Gives the value, and then sends `report name=value number=N` whenever it has moved by the threshold since its last report |
+| `watch POINT THRESHOLD` | Gives the value, and then sends `report name=value number=N at=T` whenever it has moved by the threshold since its last report. T is the `clock.seconds` at which the value was read |
 | `unwatch POINT` | Ends a watch |
 
-A watch belongs to the address and port that asked for it, and lasts five real minutes, so send it again every minute or two. That repeats its last report, which is also how to recover a lost one. Points are checked ten times a real second, and reports that are due together share a datagram, a line each. Replies and reports are sent in the order that they're made, so no report is sent before its watch's first reply, or after the reply that ends it.
+A watch belongs to the address and port that asked for it, and lasts five real minutes, so send it again every minute or two. That repeats its last report, with that report's time, which is also how to recover a lost one. Points are checked ten times a real second, and reports that are due together share a datagram, a line each. Replies and reports are sent in the order that they're made, so no report is sent before its watch's first reply, or after the reply that ends it.
 
 ## Points
 

@@ -205,21 +205,21 @@ fn listen(client: Str, limit: Duration = 1s) -> Text { send(client, "", limit) }
 
 test "each watcher hears of a move by its own threshold, from its own last report" {
   with_server(1, () => {
-    expect send("bo", "watch meeting.people 3") == "ok meeting.people=0 number=1\n"
-    expect send("cy", "watch meeting.people 5") == "ok meeting.people=0 number=1\n"
+    expect send("bo", "watch meeting.people 3") == "ok meeting.people=0 number=1 at=28800\n"
+    expect send("cy", "watch meeting.people 5") == "ok meeting.people=0 number=1 at=28800\n"
 
     expect ask("set meeting.people 2") == "ok\n"
     expect listen("bo") == "" and listen("cy") == ""
     expect ask("set meeting.people 3") == "ok\n"
-    expect listen("bo") == "report meeting.people=3 number=2\n" and listen("cy") == ""
+    expect listen("bo") == "report meeting.people=3 number=2 at=28802\n" and listen("cy") == ""
     expect ask("set meeting.people 5") == "ok\n"
-    expect listen("bo") == "" and listen("cy") == "report meeting.people=5 number=2\n"
+    expect listen("bo") == "" and listen("cy") == "report meeting.people=5 number=2 at=28803\n"
 
     // Asking again repeats the last report, and doesn't start measuring afresh.
-    expect send("bo", "watch meeting.people 3") == "ok meeting.people=3 number=2\n"
+    expect send("bo", "watch meeting.people 3") == "ok meeting.people=3 number=2 at=28802\n"
     expect send("cy", "unwatch meeting.people") == "ok\n"
     expect ask("set meeting.people 0") == "ok\n"
-    expect listen("bo") == "report meeting.people=0 number=3\n" and listen("cy") == ""
+    expect listen("bo") == "report meeting.people=0 number=3 at=28804\n" and listen("cy") == ""
   })
 }
 
@@ -227,10 +227,11 @@ test "points that move together are reported in one datagram" {
   with_server(1, () => {
     expect ask("set outdoor.damper 100") == "ok\n"
     expect ask("set outdoor.temp -400") == "ok\n"
-    expect send("bo", "watch freeze.trip 1") == "ok freeze.trip=0 number=1\n"
+    expect send("bo", "watch freeze.trip 1") == "ok freeze.trip=0 number=1 at=28800\n"
     expect ask("set heating.valve 0") == "ok\n"
-    expect send("bo", "watch heating.valve 50") == "ok heating.valve=0 number=1\n"
-    expect listen("bo", 3m) == "report freeze.trip=1 number=2\nreport heating.valve=100 number=2\n"
+    expect send("bo", "watch heating.valve 50") == "ok heating.valve=0 number=1 at=28800\n"
+    expect listen("bo", 3m)
+      == "report freeze.trip=1 number=2 at=28855\nreport heating.valve=100 number=2 at=28855\n"
   })
 }
 
@@ -240,7 +241,8 @@ test "a threshold has to be a whole number from 1 up" {
       expect ask("watch fan.speed {threshold}").starts_with("error bad_threshold ")
     }
 
-    expect ask("watch outdoor.temp 9223372036854775807") == "ok outdoor.temp=124 number=1\n"
+    expect ask("watch outdoor.temp 9223372036854775807")
+      == "ok outdoor.temp=124 number=1 at=28800\n"
     expect ask("set outdoor.temp -400") == "ok\n"
     expect listen("ann", 5s) == ""
   })
@@ -248,7 +250,7 @@ test "a threshold has to be a whole number from 1 up" {
 
 test "a request that can't be parsed leaves the watches and the clock as they were" {
   with_server(1, () => {
-    expect ask("watch server.people 2") == "ok server.people=0 number=1\n"
+    expect ask("watch server.people 2") == "ok server.people=0 number=1 at=28800\n"
     for request in ["watch server.people 0", "unwatch server.people 2", "unwatch server.peopl"] {
       expect ask(request).starts_with("error ")
     }
@@ -257,13 +259,13 @@ test "a request that can't be parsed leaves the watches and the clock as they we
     expect ask("set server.people 1") == "ok\n"
     expect listen("ann") == ""
     expect send("bo", "set server.people 2") == "ok\n"
-    expect listen("ann") == "report server.people=2 number=2\n"
+    expect listen("ann") == "report server.people=2 number=2 at=28801\n"
   })
 }
 
 test "a watch that isn't renewed ends" {
   with_server(1, () => {
-    expect send("bo", "watch server.people 1") == "ok server.people=0 number=1\n"
+    expect send("bo", "watch server.people 1") == "ok server.people=0 number=1 at=28800\n"
     wait(5m)
     expect ask("set server.people 1") == "ok\n"
     expect listen("bo") == ""
@@ -272,9 +274,10 @@ test "a watch that isn't renewed ends" {
 
 test "points are checked ten times a second" {
   with_server(3600, () => {
-    expect ask("watch clock.seconds 1") == "ok clock.seconds=28800 number=1\n"
+    expect ask("watch clock.seconds 1") == "ok clock.seconds=28800 number=1 at=28800\n"
     for checks in 1..=10 {
-      expect listen("ann") == "report clock.seconds={28_800 + 360 * checks} number={checks + 1}\n"
+      time = 28_800 + 360 * checks
+      expect listen("ann") == "report clock.seconds={time} number={checks + 1} at={time}\n"
     }
   })
 }
@@ -348,12 +351,12 @@ fn exchange(client: Str, request: Str) -> List<Text> {
 
 test "a report from a watch that has ended isn't taken for one from the next" {
   with_busy_server(report_time: 500ms, reply_time: 0ms, () => {
-    expect ask("watch server.people 1") == "ok server.people=0 number=1\n"
+    expect ask("watch server.people 1") == "ok server.people=0 number=1 at=28800\n"
     expect ask("set server.people 1") == "ok\n"
     wait(2 * tick)  // The report is now waiting to go out.
 
     expect exchange("ann", "unwatch server.people").last() == "ok"
-    expect ask("watch server.people 40") == "ok server.people=1 number=1\n"
+    expect ask("watch server.people 40") == "ok server.people=1 number=1 at=28800\n"
     expect listen("ann") == ""
   })
 }
@@ -364,19 +367,20 @@ type Lag = Int where 0 <= it <= 3  // in ticks
 type Act = set(Count) | watch(SmallThreshold) | unwatch | pause(Lag)
 
 // What a caller knows of its watch on server.people, from the lines that have reached it.
-data Known { threshold: Int, value: Int, number: Int }
+data Known { threshold: Int, value: Int, number: Int, at: Int }
 
-fn reading_in(line: Str) -> (Int, Int) {
-  [value, number] = line.words().filter_map(word => word.cut('=').1?.to_int())
-    else panic("{line} has a value and a number")
-  (value, number)
+fn reading_in(line: Str) -> (Int, Int, Int) {
+  [value, number, at] = line.words().filter_map(word => word.cut('=').1?.to_int())
+    else panic("{line} has a value, a number and a time")
+  (value, number, at)
 }
 
 fn hear_report(edit known: Known?, line: Str) {
   before = known else panic("{line} came with no watch")
-  (value, number) = reading_in(line)
+  (value, number, at) = reading_in(line)
   expect number == before.number + 1 and (value - before.value).abs() >= before.threshold
-  known = Known { ..before, value, number }
+  expect at >= before.at
+  known = Known { ..before, value, number, at }
 }
 
 // Takes in the reports that come before the request's reply, and returns the reply.
@@ -394,14 +398,14 @@ fn play(client: Str, acts: [Act]) -> Known? {
       :set(count) => expect ask_and_hear(client, "set server.people {count}", edit known) == "ok"
       :watch(threshold) => {
         reply = ask_and_hear(client, "watch server.people {threshold}", edit known)
-        (value, number) = reading_in(reply)
+        (value, number, at) = reading_in(reply)
         expect if known is some(had) {
-          (value, number) == (had.value, had.number)
+          (value, number, at) == (had.value, had.number, had.at)
         } else {
           number == 1
         }
 
-        known = Known { threshold, value, number }
+        known = Known { threshold, value, number, at }
       }
       :unwatch => {
         expect ask_and_hear(client, "unwatch server.people", edit known) == "ok"

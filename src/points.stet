@@ -52,6 +52,8 @@ pub table RoomPoint | measure: Measure   | range: Range? {
 
 pub type Point = unit(UnitPoint) | room(Room, RoomPoint)
 
+pub const clock = Point.unit(:clock)
+
 // What the points read at one instant.
 pub type Values = Map<Point, Int>
 

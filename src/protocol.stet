@@ -74,7 +74,7 @@ fn Request.reply(self, text: Str) -> Text {
 pub fn reading(point: Point, value: Int) -> Text { "{point.label()}={value}" }
 
 pub fn numbered_reading(report: Report) -> Text {
-  "{reading(report.point, report.value)} number={report.number}"
+  "{reading(report.point, report.value)} number={report.number} at={report.at}"
 }
 
 pub fn report_lines(reports: [Report]) -> Text {

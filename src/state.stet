@@ -133,7 +133,9 @@ fn State.watch(
     if (old self).watch_on(caller, point) is some(before) {
       result == before.last
     } else {
-      result.value == (old @unit).value(point) and result.number == 1
+      result.value == (old @unit).value(point)
+        and result.at == (old @unit).value(points.clock)
+        and result.number == 1
     }
   }
 
@@ -145,8 +147,8 @@ fn State.watch(
     fail Refusal.too_many_watchers
   }
 
-  value = @unit.value(point)
-  @watchers.get_or_insert(caller, Watches.new()).watch(point, value, threshold, now)
+  (value, at) = (@unit.value(point), @unit.value(points.clock))
+  @watchers.get_or_insert(caller, Watches.new()).watch(point, value, at, threshold, now)
 }
 
 fn State.unwatch(edit self, caller: net.Peer, point: Point) {

@@ -45,20 +45,20 @@ test "no refused request changes anything" {
 
 test "a full server still serves its watchers, and has room once one of them leaves" {
   var state = with_most_watchers()
-  expect state.ask("watch lobby.people 1", from: 1000) == "lobby.people=5 number=1"
+  expect state.ask("watch lobby.people 1", from: 1000) == "lobby.people=5 number=1 at=28800"
   expect state.ask("read lobby.people", from: 1001) == "lobby.people=5"
   expect state.ask("watch lobby.people 1", from: 1001) fails Refusal.too_many_watchers
 
   state.tell("unwatch server.people", from: 7)
   expect state.check_watches() == 0
-  expect state.ask("watch lobby.people 1", from: 1001) == "lobby.people=5 number=1"
+  expect state.ask("watch lobby.people 1", from: 1001) == "lobby.people=5 number=1 at=28800"
   expect state.ask("watch lobby.people 1", from: 7) fails Refusal.too_many_watchers
 }
 
 test "a caller's place is free as soon as it's told that its last watch has ended" {
   var state = with_most_watchers()
   state.tell("unwatch server.people", from: 7)
-  expect state.ask("watch lobby.people 1", from: 1001) == "lobby.people=5 number=1"
+  expect state.ask("watch lobby.people 1", from: 1001) == "lobby.people=5 number=1 at=28800"
 }
 
 test "a watch on any point begins from what `read` gives, and reports what it gives later" {
@@ -70,13 +70,13 @@ test "a watch on any point begins from what `read` gives, and reports what it gi
   var moved = List<Text>()
   before = points.all.map(point => state.ask("read {point.label()}"))
   for at, point in points.all {
-    expect state.ask("watch {point.label()} 1") == "{before[at]} number=1"
+    expect state.ask("watch {point.label()} 1") == "{before[at]} number=1 at=28800"
   }
 
   state.run(30)
   for at, point in points.all {
     after = state.ask("read {point.label()}")
-    if after != before[at] { moved.push("report {after} number=2\n") }
+    if after != before[at] { moved.push("report {after} number=2 at=28830\n") }
   }
 
   [delivery] = state.take_reports(Clock.monotonic()) else panic("one caller is watching")
@@ -97,10 +97,18 @@ type Step =
   | unwatch(Caller, Place)
   | check_after(Minutes)
 
-data Watching { from: Caller, place: Place, threshold: Int, last: Int, number: Int, age: Int }
+data Watching {
+  from: Caller,
+  place: Place,
+  threshold: Int,
+  last: Int,
+  number: Int,
+  at: Int,
+  age: Int,
+}
 
 test "each caller hears just what its own watches owe it" (steps: List<Step>) {
-  var state = State {}, model = List<Watching>(), people = [0, 0]
+  var state = State {}, model = List<Watching>(), people = [0, 0], clock = 28_800
   for step in steps + [Step.check_after(0)] {
     match step {
       :set(place, count) => {
@@ -108,12 +116,13 @@ test "each caller hears just what its own watches owe it" (steps: List<Step>) {
         people[Int(place)] = count
       }
       :watch(from, place, threshold) => {
-        fresh = Watching { from, place, threshold, last: people[Int(place)], number: 1, age: 0 }
+        last = people[Int(place)]
+        fresh = Watching { from, place, threshold, last, number: 1, at: clock, age: 0 }
         had = copy model.first_where(each => each.from == from and each.place == place) else fresh
         model.retain(each => each != had)
         model.push(Watching { ..had, threshold, age: 0 })
         expect state.ask("watch {place.name}.people {threshold}", from)
-          == "{place.name}.people={had.last} number={had.number}"
+          == "{place.name}.people={had.last} number={had.number} at={had.at}"
       }
       :unwatch(from, place) => {
         state.tell("unwatch {place.name}.people", from)
@@ -121,13 +130,15 @@ test "each caller hears just what its own watches owe it" (steps: List<Step>) {
       }
       :check_after(minutes) => {
         _ = tasks.sleep(1m * minutes)
-        expect state.heard() == due(edit model, people, minutes)
+        state.run(minutes)
+        clock += minutes
+        expect state.heard() == due(edit model, people, clock, minutes)
       }
     }
   }
 }
 
-fn due(edit model: List<Watching>, people: [Int], minutes: Int) -> List<Text> {
+fn due(edit model: List<Watching>, people: [Int], clock: Int, minutes: Int) -> List<Text> {
   var lines = List<Text>()
   for edit each in model {
     each.age += minutes
@@ -135,7 +146,8 @@ fn due(edit model: List<Watching>, people: [Int], minutes: Int) -> List<Text> {
     if each.age < 5 and max(value, each.last) - min(value, each.last) >= each.threshold {
       each.last = value
       each.number += 1
-      lines.push("{each.from} {each.place.name}.people={value} number={each.number}")
+      each.at = clock
+      lines.push("{each.from} {each.place.name}.people={value} number={each.number} at={clock}")
     }
   }
 

@@ -6,8 +6,9 @@ const lease = 5m
 
 pub type Threshold = Int where it >= 1
 
-// A watch numbers its reports from 1, so that a gap shows that one was lost.
-pub data Report { point: Point, value: Int, number: Size }
+// A watch numbers its reports from 1, so that a gap shows that one was lost. `at` is the
+// simulated time at which the value was read.
+pub data Report { point: Point, value: Int, number: Size, at: Int }
 
 // The reply that begins a watch counts as its first report.
 pub type Watch {
@@ -18,8 +19,14 @@ pub type Watch {
   // Nothing but a report moves the value that a change is measured from.
   claim every method except [observe] { @last == old @last }
 
-pub fn Watch.new(point: Point, value: Int, threshold: Threshold, now: MonotonicTime) -> Watch {
-  Watch { last: Report { point, value, number: 1 }, threshold, expires: now + lease }
+pub fn Watch.new(
+  point: Point,
+  value: Int,
+  at: Int,
+  threshold: Threshold,
+  now: MonotonicTime,
+) -> Watch {
+  Watch { last: Report { point, value, number: 1, at }, threshold, expires: now + lease }
 }
 
 pub fn Watch.renew(edit self, threshold: Threshold, now: MonotonicTime) {
@@ -27,7 +34,7 @@ pub fn Watch.renew(edit self, threshold: Threshold, now: MonotonicTime) {
   @expires = now + lease
 }
 
-pub fn Watch.observe(edit self, value: Int) -> Report? {
+pub fn Watch.observe(edit self, value: Int, at: Int) -> Report? {
   // It reports exactly when the point has moved by the threshold, either way, since it last did.
   claim (result is not none)
     == (value >= old @last.value + @threshold or value <= old @last.value - @threshold)
@@ -36,13 +43,14 @@ pub fn Watch.observe(edit self, value: Int) -> Report? {
     report == @last
       and report.point == old @last.point
       and report.value == value
+      and report.at == at
       and report.number == old @last.number + 1
   } else {
     @last == old @last
   }
 
   if (value - @last.value).abs() < @threshold { return none }
-  @last = Report { point: @last.point, value, number: @last.number + 1 }
+  @last = Report { point: @last.point, value, number: @last.number + 1, at }
   @last
 }
 
@@ -63,6 +71,7 @@ pub spec fn Watch.is_due(self, value: Int, now: MonotonicTime) -> Bool {
 pub spec fn Watches.owes(self, report: Report, values: Values, now: MonotonicTime) -> Bool {
   @on(report.point) is some(watch)
     and values.get(report.point) == report.value
+    and values.get(points.clock) == report.at
     and watch.is_due(report.value, now)
     and report.number == watch.last.number + 1
 }
@@ -77,14 +86,15 @@ pub fn Watches.watch(
   edit self,
   point: Point,
   value: Int,
+  at: Int,
   threshold: Threshold,
   now: MonotonicTime,
 ) -> Report {
-  claim result == ((old self).on(point)?.last else Report { point, value, number: 1 })
+  claim result == ((old self).on(point)?.last else Report { point, value, number: 1, at })
   claim @on(point) is some(kept) and kept.last == result and kept.threshold == threshold
   claim every other: Point { other == point or @on(other) == (old self).on(other) }
 
-  edit watch = @by_point.get_or_insert(point, Watch.new(point, value, threshold, now))
+  edit watch = @by_point.get_or_insert(point, Watch.new(point, value, at, threshold, now))
   watch.renew(threshold, now)
   watch.last
 }
@@ -117,9 +127,10 @@ pub fn Watches.observe(edit self, values: Values, now: MonotonicTime) -> List<Re
   }
 
   @by_point.retain((_, watch) => now < watch.expires)
+  at = values[points.clock]
   var reports = List<Report>()
   for point, edit watch in @by_point {
-    if watch.observe(values[point]) is some(report) { reports.push(report) }
+    if watch.observe(values[point], at) is some(report) { reports.push(report) }
   }
 
   reports
