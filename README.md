@@ -11,7 +11,7 @@ A simulated ventilation unit, served over UDP, for trying building controls agai
     stet build
     tmp/main --port 4780 --speed 60
 
-It listens on 127.0.0.1, and starts a new building at 08:00 each time. `--speed` is the simulated seconds in each real one, from 1 (the default) to 3600. In another terminal, with bash:
+It listens on 127.0.0.1, and starts a new building at 08:00 each time. `--speed` is the simulated seconds in each real one, from 0 (paused) to 3600, and is 1 by default. In another terminal, with bash:
 
     exec 3<>/dev/udp/127.0.0.1/4780
     hear() { dd bs=64k count=1 status=none <&3; }
@@ -55,6 +55,7 @@ Every value is a whole number. Temperatures are in tenths of a degree Celsius, s
 | Points | Meaning |
 |-|-|
 | `clock.seconds` | Simulated time since the first midnight |
+| **`clock.speed`** | Simulated seconds in each real one, which is `--speed` unless it's set. At 0 the clock is paused |
 | **`outdoor.temp`**, **`outdoor.mean`** | The weather swings 6 °C either side of its mean, which is 14 °C unless it's set |
 | **`outdoor.damper`** | The percent of the fan's air that comes from outdoors |
 | `outdoor.free_cooling` | 1 while the unit chooses outdoor air for cooling |

@@ -9,21 +9,17 @@ import semaphore
 import serving
 import shared_state
 import tasks
+import ./pace { Speed }
 import ./protocol
 import ./state { Shared }
 
 const host: Host = "127.0.0.1"
 const tick = 100ms
 
-// After a stall the simulation catches up over several ticks, so that requests are still answered.
-const max_seconds_per_tick = 3600
-
-type Speed = Int where 1 <= it <= 3600
-
 // Simulates an office's ventilation unit, and serves its points over UDP.
 data Options is cli.Cli {
   port: net.Port,    // where to listen, on this machine
-  speed: Speed = 1,  // simulated seconds in each real second
+  speed: Speed = 1,  // simulated seconds in each real second, or 0 to start paused
 }
 
 data Datagram { sender: net.Peer, bytes: List<u8> }
@@ -60,7 +56,7 @@ fn answer(socket: net.Socket, datagram: Datagram) {
     command = request.command()
     outcome = shared_state.change(
       Shared,
-      (state, _) => state.carry_out(command, datagram.sender, Clock.monotonic()),
+      (state, _) => state.respond(command, datagram.sender, Clock.monotonic()),
     )
     request.accept(outcome)
   } catch refusal {
@@ -89,24 +85,18 @@ fn send_reports(socket: net.Socket) {
 }
 
 // Keeps the simulation in step with the real clock, and watchers up to date, until it's canceled.
-fn keep_time(socket: net.Socket, speed: Speed) {
-  started = Clock.monotonic()
-  var simulated = 0
+fn keep_time(socket: net.Socket) {
   while tasks.sleep(tick) is :woke {
-    due = ((Clock.monotonic() - started) * speed).seconds()
-    seconds = min(due - simulated, max_seconds_per_tick)
     in_turn(() => {
-      shared_state.change(Shared, (state, _) => state.run(seconds))
+      shared_state.change(Shared, (state, _) => state.keep_time(Clock.monotonic()))
       send_reports(socket)
     })
-
-    simulated += seconds
   }
 }
 
 fn serve(socket: net.Socket, speed: Speed) -> Bool {
-  with Shared = state.new(), Turn = semaphore.Semaphore.new(1) {
-    tasks.cancel_when(() => answer_requests(socket), () => keep_time(socket, speed))
+  with Shared = state.new(speed, Clock.monotonic()), Turn = semaphore.Semaphore.new(1) {
+    tasks.cancel_when(() => answer_requests(socket), () => keep_time(socket))
   }
 }
 

@@ -67,13 +67,16 @@ test "a request that's too long or isn't ASCII gets no reply, and isn't carried 
 
 test "points lists each point's measure, and the range of those that can be set" {
   with_server(1, () => {
-    expect ask("points").starts_with("ok clock.seconds:seconds outdoor.mean:tenths_c:-400..500 ")
+    expect ask("points").starts_with(
+      "ok clock.seconds:seconds clock.speed:number:0..3600 outdoor.mean:tenths_c:-400..500 "
+    )
   })
 }
 
 test "points gives every point that README.md lists" {
   unit_points = """
-    clock.seconds:seconds outdoor.mean:tenths_c:-400..500 outdoor.temp:tenths_c:-400..500
+    clock.seconds:seconds clock.speed:number:0..3600
+    outdoor.mean:tenths_c:-400..500 outdoor.temp:tenths_c:-400..500
     outdoor.damper:percent:0..100 outdoor.free_cooling:flag return.temp:tenths_c return.co2:ppm
     mixed.temp:tenths_c heating.valve:percent:0..100 freeze.temp:tenths_c freeze.trip:number
     cooling.valve:percent:0..100 supply.temp:tenths_c supply.target:tenths_c
@@ -289,10 +292,10 @@ test "simulated time keeps up at top speed" {
   })
 }
 
-test "a speed outside 1 to 3600 is refused" {
-  speed = each(0, 3601)
+test "a speed outside 0 to 3600 is refused" {
+  speed = each(-1, 3601)
   scenarios.run(main, autostart: false, () => {
-    expect scenarios.run_command("--port 8090 --speed {speed}").exit_code == 2
+    expect scenarios.run_command("--port 8090 --speed={speed}").exit_code == 2
   })
 }
 
@@ -309,6 +312,35 @@ test "a shutdown is prompt" {
     since = checkpoint()
     send_sigterm()
     expect since.exit_codes() == [0] and checkpoint().at - since.at < 1000
+  })
+}
+
+// ## Pausing
+
+test "a server that starts paused waits at 08:00, and nothing moves" {
+  with_server(0, () => {
+    expect ask("set fan.speed 100") == "ok\n"
+    wait(2s)
+    expect ask("read clock.seconds clock.speed fan.speed")
+      == "ok clock.seconds=28800 clock.speed=0 fan.speed=0\n"
+  })
+}
+
+test "a pause holds from its reply, and isn't made up afterward" {
+  with_server(600, () => {
+    wait(990ms)  // A scene begins 60 ms after its server, so this is halfway between two ticks.
+    expect ask("set clock.speed 0") == "ok\n"
+    expect ask("overrides") == "ok clock.speed=0\n"
+    expect value_of("clock.seconds") == 28_800 + 630
+    wait(3s)
+    expect value_of("clock.seconds") == 28_800 + 630
+
+    expect ask("release clock.speed") == "ok\n"
+    expect value_of("clock.speed") == 600
+    wait(1s)
+
+    // The last tick was up to 100 ms ago, and asking takes a little time.
+    expect 540 <= value_of("clock.seconds") - (28_800 + 630) <= 660
   })
 }
 

@@ -20,6 +20,7 @@ const weather_range = Range { low: -400, high: 500 }
 
 pub table UnitPoint | label: Str             | measure: Measure   | range: Range? {
   clock             | "clock.seconds"        | :seconds           | none
+  clock_speed       | "clock.speed"          | :number            | Range { low: 0, high: 3600 }
   outdoor_mean      | "outdoor.mean"         | :tenths_c          | weather_range
   outdoor_temp      | "outdoor.temp"         | :tenths_c          | weather_range
   outdoor_damper    | "outdoor.damper"       | :percent           | percent_range

@@ -2,6 +2,7 @@
 // panics, the state stays as it was.
 import net
 import shared_state { SharedState, Table, Visitor }
+import ./pace { Pace, Speed }
 import ./points { Point, Values }
 import ./protocol { Command }
 import ./refusal { Refusal }
@@ -12,7 +13,7 @@ const max_watchers = 1000
 
 pub shared port Shared = SharedState<State>
 
-pub type State { unit: Unit = Unit.new(), watchers: Table<net.Peer, Watches> = Table() }
+pub type State { unit: Unit, pace: Pace, watchers: Table<net.Peer, Watches> = Table() }
   // Only a caller who has a watch takes a place among the watchers.
   claim every caller: net.Peer {
     if @watchers.get(caller) is some(watches) { not watches.is_empty() }
@@ -20,7 +21,37 @@ pub type State { unit: Unit = Unit.new(), watchers: Table<net.Peer, Watches> = T
 
 fn State.visit_tables(edit self, edit visitor: Visitor) { @watchers.visit(edit visitor) }
 
-pub fn new() -> SharedState<State> { shared_state.new(State {}, State.visit_tables) }
+fn State.new(speed: Speed, now: MonotonicTime) -> State {
+  State { unit: Unit.new(speed), pace: Pace.new(now) }
+}
+
+pub fn new(speed: Speed, now: MonotonicTime) -> SharedState<State> {
+  shared_state.new(State.new(speed, now), State.visit_tables)
+}
+
+// Carries out a request, and whatever follows from it for the clock.
+pub fn State.respond(edit self, command: Command, caller: net.Peer, now: MonotonicTime) -> Text {
+  claim if fails { identical(self, old self) }
+
+  // While paused, these requests don't move the clock, and nor does the one that starts it again.
+  claim if (old self).is_paused() { @time() == (old self).time() }
+
+  // The clock runs only if the speed changes, and ends no trip.
+  claim @unit.speed() != old @unit.speed() or @time() == (old self).time()
+  claim old @unit.trip() is none
+    or @unit.trip() == old @unit.trip()
+    or (command is :reset(number) and old @unit.trip() == number)
+
+  speed = @unit.speed()
+  answer = @carry_out(command, caller, now)
+  if @unit.speed() != speed {
+    // The old speed held until now, and none of its time is left to run at the new one.
+    @run(@pace.take_due(speed, now))
+    @pace.drop_backlog()
+  }
+
+  answer
+}
 
 spec fn State.allows(self, command: Command, caller: net.Peer) -> Bool {
   match command {
@@ -34,7 +65,7 @@ spec fn State.allows(self, command: Command, caller: net.Peer) -> Bool {
 }
 
 // Returns what follows "ok" in the reply.
-pub fn State.carry_out(edit self, command: Command, caller: net.Peer, now: MonotonicTime) -> Text {
+fn State.carry_out(edit self, command: Command, caller: net.Peer, now: MonotonicTime) -> Text {
   // No other request ends a freeze trip, or starts one.
   claim @unit.trip() == old @unit.trip()
     or (command is :reset(number) and old @unit.trip() == number)
@@ -106,7 +137,22 @@ pub fn State.carry_out(edit self, command: Command, caller: net.Peer, now: Monot
   }
 }
 
-pub fn State.run(edit self, seconds: Int) {
+// ## Time
+
+fn State.time(self) -> Int { @unit.value(points.clock) }
+
+fn State.is_paused(self) -> Bool { @unit.speed() == 0 }
+
+// Brings the simulation up to the real time.
+pub fn State.keep_time(edit self, now: MonotonicTime) {
+  // While paused, waiting changes no reading and no watch.
+  claim if (old self).is_paused() { identical(@unit, old @unit) }
+  claim identical(@watchers, old @watchers)
+
+  @run(@pace.take_due(@unit.speed(), now))
+}
+
+fn State.run(edit self, seconds: Int) {
   // A freeze trip doesn't end with time.
   claim old @unit.trip() is none or @unit.trip() == old @unit.trip()
 
@@ -134,7 +180,7 @@ fn State.watch(
       result == before.last
     } else {
       result.value == (old @unit).value(point)
-        and result.at == (old @unit).value(points.clock)
+        and result.at == (old self).time()
         and result.number == 1
     }
   }
@@ -147,7 +193,7 @@ fn State.watch(
     fail Refusal.too_many_watchers
   }
 
-  (value, at) = (@unit.value(point), @unit.value(points.clock))
+  (value, at) = (@unit.value(point), @time())
   @watchers.get_or_insert(caller, Watches.new()).watch(point, value, at, threshold, now)
 }
 

@@ -3,9 +3,11 @@ import tasks
 
 fn caller(number: Int) -> net.Peer { net.fake_sender([127, 0, 0, 1], u16(number)) }
 
+fn paused() -> State { State.new(0, Clock.monotonic()) }
+
 fn State.ask(edit self, request: Str, from: Int = 1) -> Text {
   parsed = protocol.parse_request(request) else panic("{request} is a request")
-  @carry_out(parsed.command(), caller(from), Clock.monotonic())
+  @respond(parsed.command(), caller(from), Clock.monotonic())
 }
 
 fn State.tell(edit self, request: Str, from: Int = 1) { _ = @ask(request, from) }
@@ -16,7 +18,7 @@ fn State.check_watches(edit self) -> Int { @take_reports(Clock.monotonic()).size
 fn State.summary(edit self) -> Text { "{@ask("read")} {@ask("overrides")} {@watchers.size()}" }
 
 fn with_most_watchers() -> State {
-  var state = State {}
+  var state = paused()
   for from in 1..=1000 { state.tell("watch server.people 1", from) }
   state
 }
@@ -25,6 +27,7 @@ test "no refused request changes anything" {
   (request, refusal) = each(
     ("set clock.seconds 0", Refusal.read_only),
     ("set outdoor.temp 501", Refusal.out_of_range),
+    ("set clock.speed 3601", Refusal.out_of_range),
     ("set lobby.target 159", Refusal.out_of_range),
     ("release freeze.trip", Refusal.read_only),
     ("reset 2", Refusal.wrong_trip),
@@ -62,7 +65,7 @@ test "a caller's place is free as soon as it's told that its last watch has ende
 }
 
 test "a watch on any point begins from what `read` gives, and reports what it gives later" {
-  var state = State {}
+  var state = paused()
   for setting in ["lobby.reheat 100", "fan.speed 100", "outdoor.mean 0"] {
     state.tell("set {setting}")
   }
@@ -81,6 +84,53 @@ test "a watch on any point begins from what `read` gives, and reports what it gi
 
   [delivery] = state.take_reports(Clock.monotonic()) else panic("one caller is watching")
   expect moved.size > 20 and protocol.report_lines(delivery.reports) == moved.join("")
+}
+
+// ## The clock's speed
+
+fn State.tick_after(edit self, time: Duration) {
+  _ = tasks.sleep(time)
+  @keep_time(Clock.monotonic())
+}
+
+test "a stall is made up an hour at a time, but not after the speed has changed" {
+  var state = State.new(3600, Clock.monotonic())
+  state.tick_after(10s)
+  state.tick_after(0s)
+  expect state.time() == 28_800 + 2 * 3600
+
+  state.tell("set clock.speed 1")
+  state.tick_after(1s)
+  expect state.time() == 28_800 + 3 * 3600 + 1
+}
+
+type Milliseconds = Int where 0 <= it <= 400
+type SlowSpeed = Int where 0 <= it <= 9
+type ClockStep = set(SlowSpeed) | release | refused | tick
+
+test "the clock gains each speed times how long it held" (
+  usual: SlowSpeed,
+  steps: List<(Milliseconds, ClockStep)>,
+) {
+  var state = State.new(usual, Clock.monotonic()), speed: Int = usual, gained_ms = 0
+  for (waited, step) in steps + [(0, ClockStep.tick)] {
+    _ = tasks.sleep(1ms * waited)
+    gained_ms += speed * waited
+    match step {
+      :set(next) => {
+        state.tell("set clock.speed {next}")
+        speed = next
+      }
+      :release => {
+        state.tell("release clock.speed")
+        speed = usual
+      }
+      :refused => expect state.ask("set clock.speed -1") fails Refusal.out_of_range
+      :tick => state.tick_after(0s)
+    }
+
+    if step is :tick or speed == 0 { expect state.time() == 28_800 + gained_ms / 1000 }
+  }
 }
 
 // ## Several callers, against a plain list of their watches
@@ -108,7 +158,7 @@ data Watching {
 }
 
 test "each caller hears just what its own watches owe it" (steps: List<Step>) {
-  var state = State {}, model = List<Watching>(), people = [0, 0], clock = 28_800
+  var state = paused(), model = List<Watching>(), people = [0, 0], clock = 28_800
   for step in steps + [Step.check_after(0)] {
     match step {
       :set(place, count) => {

@@ -8,6 +8,7 @@ import ./ducts { Airflow }
 import ./equipment { Equipment, Positions }
 import ./measures { Percent, Temperature, thermometer, whole }
 import ./overrides { Overrides }
+import ./pace { Speed }
 import ./points { Point, RoomPoint, UnitPoint, Values }
 import ./space { Influences, Space }
 import ./thermostat { Demand, Targets, Thermostat }
@@ -22,6 +23,7 @@ pub type Effort = driven_by(Driver) | satisfied | fan_stopped | freeze_trip
 
 pub type Unit {
   pub overrides: Overrides = Overrides.new(),
+  usual_speed: Speed,
   seconds: Int = 8 * seconds_per_hour,  // since the first day's midnight
   equipment: Equipment = Equipment.new(),
   spaces: PerRoom<Space> = [Space {}; building.room_count],
@@ -31,9 +33,11 @@ pub type Unit {
   // The sensor never reads 3 °C or less without a trip.
   claim @equipment.trip is not none or thermometer(@freeze_sensor) > 30
 
-pub fn Unit.new() -> Unit { Unit {} }
+pub fn Unit.new(usual_speed: Speed = 1) -> Unit { Unit { usual_speed } }
 
 // ## Time
+
+pub fn Unit.speed(self) -> Speed { Speed(@overrides.get(:unit(:clock_speed)) else @usual_speed) }
 
 pub fn Unit.run(edit self, seconds: Int) {
   claim @seconds == old @seconds + max(seconds, 0)
@@ -260,6 +264,7 @@ pub fn Unit.values(self) -> Values {
 fn Unit.unit_value(self, point: UnitPoint) -> Int {
   match point {
     :clock => @seconds
+    :clock_speed => @speed()
     :outdoor_mean => @outdoor_mean()
     :outdoor_temp => @outdoor_temperature()
     :outdoor_damper => @equipment.positions.outdoor_damper

@@ -610,7 +610,7 @@ test "every day has the same weather and people" {
   var unit = Unit.new()
   unit.run_minutes(24 * 60)
   for _ in 0..24 {
-    first_day = Unit { seconds: unit.seconds % (24 * 3600) }
+    first_day = Unit { usual_speed: 1, seconds: unit.seconds % (24 * 3600) }
     expect unit.hour() == first_day.hour()
     for label in ["outdoor.temp", "lobby.people", "office.people", "meeting.people"] {
       expect unit.get(label) == first_day.get(label)
