@@ -11,7 +11,7 @@ import shared_state
 import tasks
 import ./pace { Speed }
 import ./protocol
-import ./state { Shared }
+import ./state { Delivery, Shared }
 
 const host: Host = "127.0.0.1"
 const tick = 100ms
@@ -52,18 +52,21 @@ fn answer(socket: net.Socket, datagram: Datagram) {
   claim if protocol.Request.refuse called { shared_state.change never returned _ }
 
   request = protocol.parse_request(datagram.bytes) else return
+  var deliveries = List<Delivery>()
   reply = {
     command = request.command()
-    outcome = shared_state.change(
+    response = shared_state.change(
       Shared,
       (state, _) => state.respond(command, datagram.sender, Clock.monotonic()),
     )
-    request.accept(outcome)
+    deliveries = response.deliveries
+    request.accept(response.answer)
   } catch refusal {
     request.refuse(refusal)
   }
 
   _ = Udp.reply(socket, datagram.sender, reply)  // If this is lost, the caller asks again.
+  send_reports(socket, deliveries)
 }
 
 // Returns true if it was canceled, and false if the socket failed.
@@ -78,8 +81,8 @@ fn answer_requests(socket: net.Socket) -> Bool {
 }
 
 // Each watcher gets one datagram, however many of its points have moved.
-fn send_reports(socket: net.Socket) {
-  for delivery in shared_state.change(Shared, (state, _) => state.take_reports(Clock.monotonic())) {
+fn send_reports(socket: net.Socket, deliveries: [Delivery]) {
+  for delivery in deliveries {
     _ = Udp.reply(socket, delivery.watcher, protocol.report_lines(delivery.reports))
   }
 }
@@ -89,7 +92,8 @@ fn keep_time(socket: net.Socket) {
   while tasks.sleep(tick) is :woke {
     in_turn(() => {
       shared_state.change(Shared, (state, _) => state.keep_time(Clock.monotonic()))
-      send_reports(socket)
+      deliveries = shared_state.change(Shared, (state, _) => state.take_reports(Clock.monotonic()))
+      send_reports(socket, deliveries)
     })
   }
 }

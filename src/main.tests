@@ -266,8 +266,8 @@ test "a request that can't be parsed leaves the watches and the clock as they we
   })
 }
 
-test "a watch that isn't renewed ends" {
-  with_server(1, () => {
+test "a watch that isn't renewed ends, paused or not" {
+  with_server(each(0, 1), () => {
     expect send("bo", "watch server.people 1") == "ok server.people=0 number=1 at=28800\n"
     wait(5m)
     expect ask("set server.people 1") == "ok\n"
@@ -341,6 +341,42 @@ test "a pause holds from its reply, and isn't made up afterward" {
 
     // The last tick was up to 100 ms ago, and asking takes a little time.
     expect 540 <= value_of("clock.seconds") - (28_800 + 630) <= 660
+  })
+}
+
+test "while paused, a move that's undone at once is reported, straight after each reply" {
+  with_server(0, () => {
+    expect ask("watch lobby.target 10") == "ok lobby.target=220 number=1 at=28800\n"
+    expect ask("set lobby.target 200") == "ok\n"
+    expect ask("release lobby.target") == "report lobby.target=200 number=2 at=28800\n"
+    expect listen("ann", 1ms) == "ok\n"
+    expect listen("ann", 1ms) == "report lobby.target=220 number=3 at=28800\n"
+  })
+}
+
+test "while paused, a lower threshold reports at once" {
+  with_server(0, () => {
+    expect ask("watch server.people 5") == "ok server.people=0 number=1 at=28800\n"
+    expect ask("set server.people 3") == "ok\n"
+    expect ask("watch server.people 3") == "ok server.people=0 number=1 at=28800\n"
+    expect listen("ann", 1ms) == "report server.people=3 number=2 at=28800\n"
+  })
+}
+
+test "another caller hears at once that the clock has started, and that it has paused" {
+  with_server(0, () => {
+    expect send("bo", "watch clock.speed 1") == "ok clock.speed=0 number=1 at=28800\n"
+    expect ask("set clock.speed 5") == "ok\n" and ask("release clock.speed") == "ok\n"
+    expect listen("bo", 1ms) == "report clock.speed=5 number=2 at=28800\n"
+    expect listen("bo", 1ms) == "report clock.speed=0 number=3 at=28800\n"
+  })
+}
+
+test "while the clock runs, a move that's undone between two checks isn't reported" {
+  with_server(1, () => {
+    expect send("bo", "watch lobby.target 10") == "ok lobby.target=220 number=1 at=28800\n"
+    expect ask("set lobby.target 200") == "ok\n" and ask("release lobby.target") == "ok\n"
+    expect listen("bo") == ""
   })
 }
 

@@ -29,8 +29,16 @@ pub fn new(speed: Speed, now: MonotonicTime) -> SharedState<State> {
   shared_state.new(State.new(speed, now), State.visit_tables)
 }
 
-// Carries out a request, and whatever follows from it for the clock.
-pub fn State.respond(edit self, command: Command, caller: net.Peer, now: MonotonicTime) -> Text {
+// What follows "ok" in a reply, and the reports to send straight after it.
+pub data Response { answer: Text, deliveries: List<Delivery> }
+
+// Carries out a request, and whatever follows from it for the clock and the watches.
+pub fn State.respond(
+  edit self,
+  command: Command,
+  caller: net.Peer,
+  now: MonotonicTime,
+) -> Response {
   claim if fails { identical(self, old self) }
 
   // While paused, these requests don't move the clock, and nor does the one that starts it again.
@@ -50,7 +58,28 @@ pub fn State.respond(edit self, command: Command, caller: net.Peer, now: Monoton
     @pace.drop_backlog()
   }
 
-  answer
+  deliveries = if speed == 0 or @is_paused() { @reports_after(command, caller, now) } else { [] }
+  Response { answer, deliveries }
+}
+
+// While paused, no report is left due between requests. So only those that this one could have made
+// due are looked for, which for a new threshold are its caller's.
+fn State.reports_after(
+  edit self,
+  command: Command,
+  caller: net.Peer,
+  now: MonotonicTime,
+) -> List<Delivery> {
+  claim identical(@unit, old @unit)
+
+  match command {
+    :set(_, _) | :release(_) | :reset(_) => @take_reports(now)
+    :watch(_, _) => {
+      reports = @observe(caller, @unit.values(), now)
+      if reports.is_empty() { [] } else { [Delivery { watcher: caller, reports }] }
+    }
+    :points | :read(_) | :overrides | :unwatch(_) | :why => []
+  }
 }
 
 spec fn State.allows(self, command: Command, caller: net.Peer) -> Bool {

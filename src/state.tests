@@ -3,11 +3,11 @@ import tasks
 
 fn caller(number: Int) -> net.Peer { net.fake_sender([127, 0, 0, 1], u16(number)) }
 
-fn paused() -> State { State.new(0, Clock.monotonic()) }
+fn running() -> State { State.new(1, Clock.monotonic()) }
 
 fn State.ask(edit self, request: Str, from: Int = 1) -> Text {
   parsed = protocol.parse_request(request) else panic("{request} is a request")
-  @respond(parsed.command(), caller(from), Clock.monotonic())
+  @respond(parsed.command(), caller(from), Clock.monotonic()).answer
 }
 
 fn State.tell(edit self, request: Str, from: Int = 1) { _ = @ask(request, from) }
@@ -18,7 +18,7 @@ fn State.check_watches(edit self) -> Int { @take_reports(Clock.monotonic()).size
 fn State.summary(edit self) -> Text { "{@ask("read")} {@ask("overrides")} {@watchers.size()}" }
 
 fn with_most_watchers() -> State {
-  var state = paused()
+  var state = running()
   for from in 1..=1000 { state.tell("watch server.people 1", from) }
   state
 }
@@ -65,7 +65,7 @@ test "a caller's place is free as soon as it's told that its last watch has ende
 }
 
 test "a watch on any point begins from what `read` gives, and reports what it gives later" {
-  var state = paused()
+  var state = running()
   for setting in ["lobby.reheat 100", "fan.speed 100", "outdoor.mean 0"] {
     state.tell("set {setting}")
   }
@@ -158,7 +158,7 @@ data Watching {
 }
 
 test "each caller hears just what its own watches owe it" (steps: List<Step>) {
-  var state = paused(), model = List<Watching>(), people = [0, 0], clock = 28_800
+  var state = running(), model = List<Watching>(), people = [0, 0], clock = 28_800
   for step in steps + [Step.check_after(0)] {
     match step {
       :set(place, count) => {
