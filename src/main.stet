@@ -10,11 +10,14 @@ import serving
 import shared_state
 import tasks
 import ./pace { Speed }
-import ./protocol
-import ./state { Delivery, Shared }
+import ./protocol { Advance }
+import ./state { Delivery, Response, Shared }
 
 const host: Host = "127.0.0.1"
 const tick = 100ms
+
+// An advance stops after working for this long, so that other callers get their turn.
+const max_advance_work = 1s
 
 // Simulates an office's ventilation unit, and serves its points over UDP.
 data Options is cli.Cli {
@@ -54,11 +57,17 @@ fn answer(socket: net.Socket, datagram: Datagram) {
   request = protocol.parse_request(datagram.bytes) else return
   var deliveries = List<Delivery>()
   reply = {
-    command = request.command()
-    response = shared_state.change(
-      Shared,
-      (state, _) => state.respond(command, datagram.sender, Clock.monotonic()),
-    )
+    response = if request.advance() is some(advance) {
+      shared_state.read(Shared, state => state.admit(advance))
+      Response { answer: run_advance(socket, advance), deliveries: [] }
+    } else {
+      command = request.command()
+      shared_state.change(
+        Shared,
+        (state, _) => state.respond(command, datagram.sender, Clock.monotonic()),
+      )
+    }
+
     deliveries = response.deliveries
     request.accept(response.answer)
   } catch refusal {
@@ -67,6 +76,23 @@ fn answer(socket: net.Socket, datagram: Datagram) {
 
   _ = Udp.reply(socket, datagram.sender, reply)  // If this is lost, the caller asks again.
   send_reports(socket, deliveries)
+}
+
+// Sends the advance's reports as it goes, and returns what follows "ok" in its reply.
+fn run_advance(socket: net.Socket, advance: Advance) -> Text {
+  deadline = Clock.monotonic() + max_advance_work
+  var is_busy = false
+  loop {
+    match shared_state.change(
+      Shared,
+      (state, _) => state.advance(advance, is_busy, Clock.monotonic()),
+    ) {
+      :moved(deliveries) => send_reports(socket, deliveries)
+      :stopped(time, stop) => return protocol.ending(time, stop)
+    }
+
+    is_busy = Clock.monotonic() >= deadline
+  }
 }
 
 // Returns true if it was canceled, and false if the socket failed.

@@ -351,6 +351,9 @@ test "while paused, a move that's undone at once is reported, straight after eac
     expect ask("release lobby.target") == "report lobby.target=200 number=2 at=28800\n"
     expect listen("ann", 1ms) == "ok\n"
     expect listen("ann", 1ms) == "report lobby.target=220 number=3 at=28800\n"
+
+    expect ask("advance 28900") == "ok clock.seconds=28900 stop=time\n"
+    expect ask("watch lobby.target 10") == "ok lobby.target=220 number=3 at=28800\n"
   })
 }
 
@@ -380,6 +383,66 @@ test "while the clock runs, a move that's undone between two checks isn't report
   })
 }
 
+// ## Advancing
+
+// Returns the lines that have reached a caller, once no more come.
+fn drain(client: Str) -> List<Text> {
+  var heard = ""
+  loop {
+    datagram = listen(client)
+    if datagram.is_empty() { return heard.lines().map(line => Text(line)) }
+    heard.add(datagram)
+  }
+}
+
+test "an advance runs the building to a time, and a repeat goes no further" {
+  with_server(0, () => {
+    expect ask("advance 32400") == "ok clock.seconds=32400 stop=time\n"
+    expect ask("set meeting.people 20") == "ok\n"
+    expect ask("7 advance 33300") == "7 ok clock.seconds=33300 stop=time\n"
+    for time in ["33300", "30000", "-9223372036854775808"] {
+      expect ask("advance {time}") == "ok clock.seconds=33300 stop=time\n"
+    }
+
+    expect ask("read meeting.co2 meeting.temp") == "ok meeting.co2=918 meeting.temp=229\n"
+    expect ask("why") == "ok room=meeting reason=fresh_air demand=73\n"
+  })
+}
+
+test "a watcher hears each move in another caller's advance of a whole day" {
+  with_server(0, () => {
+    expect send("bo", "watch meeting.people 1") == "ok meeting.people=0 number=1 at=28800\n"
+    expect ask("advance 115200") == "ok clock.seconds=115200 stop=time\n"
+    expect drain("ann").is_empty()
+    expect drain("bo") == [
+      "report meeting.people=12 number=2 at=36000",
+      "report meeting.people=0 number=3 at=39600",
+      "report meeting.people=12 number=4 at=50400",
+      "report meeting.people=0 number=5 at=57600",
+    ]
+  })
+}
+
+test "an advance is refused for its words, then for a running clock, then for going too far" {
+  (speed, request, refusal) = each(
+    (0, "advance 115201", "too_far"),
+    (0, "advance 9223372036854775807", "too_far"),
+    (0, "advance soon", "bad_number"),
+    (0, "advance", "bad_request"),
+    (0, "advance 28900 until", "bad_request"),
+    (0, "set clock.speed 3601", "out_of_range"),
+    (600, "advance 40000", "clock_running"),
+    (1, "advance 0", "clock_running"),
+    (1, "advance 999999", "clock_running"),
+    (1, "advance soon", "bad_number"),
+  )
+
+  with_server(speed, () => {
+    expect ask(request).starts_with("error {refusal} ")
+    expect value_of("clock.seconds") == 28_800
+  })
+}
+
 // ## A busy socket
 
 // Each datagram takes a while to go out, and the server's other tasks may run meanwhile. On a real
@@ -396,10 +459,10 @@ BusyUdp is Udp {
   forward receive, receive_now, reply_all, close
 }
 
-fn with_busy_server(report_time: Duration, reply_time: Duration, scenario: fn()) {
+fn with_busy_server(speed: Int, report_time: Duration, reply_time: Duration, scenario: fn()) {
   scenarios.run(
     () => with Udp = BusyUdp { report_time, reply_time } { main() },
-    settings: ["--port", "8090"],
+    settings: ["--port", "8090", "--speed", "{speed}"],
     () => {
       for client in ["ann", "bo"] { udp_connect_to(client, 8090) }
       scenario()
@@ -418,7 +481,7 @@ fn exchange(client: Str, request: Str) -> List<Text> {
 }
 
 test "a report from a watch that has ended isn't taken for one from the next" {
-  with_busy_server(report_time: 500ms, reply_time: 0ms, () => {
+  with_busy_server(speed: 1, report_time: 500ms, reply_time: 0ms, () => {
     expect ask("watch server.people 1") == "ok server.people=0 number=1 at=28800\n"
     expect ask("set server.people 1") == "ok\n"
     wait(2 * tick)  // The report is now waiting to go out.
@@ -426,6 +489,32 @@ test "a report from a watch that has ended isn't taken for one from the next" {
     expect exchange("ann", "unwatch server.people").last() == "ok"
     expect ask("watch server.people 40") == "ok server.people=1 number=1 at=28800\n"
     expect listen("ann") == ""
+  })
+}
+
+test "an advance gives way after a real second, with its reports sent, and can be sent again" {
+  with_busy_server(speed: 0, report_time: 400ms, reply_time: 0ms, () => {
+    expect ask("watch clock.seconds 1") == "ok clock.seconds=28800 number=1 at=28800\n"
+    var time = 28_800
+    for _ in 0..2 {
+      // Bo asks in the middle of the advance, and is answered after it.
+      (heard, reading) = tasks.all(
+        () => exchange("ann", "advance 40000"),
+        () => {
+          _ = tasks.sleep(500ms)
+          send("bo", "read clock.seconds", 5s)
+        },
+      )
+
+      expect heard.size > 1
+      for line in heard[..heard.size - 1] {
+        time += 1
+        expect line == "report clock.seconds={time} number={time - 28_799} at={time}"
+      }
+
+      expect heard.last() == "ok clock.seconds={time} stop=busy"
+      expect reading == "ok clock.seconds={time}\n"
+    }
   })
 }
 
@@ -492,7 +581,7 @@ test "callers that act at once hear just what the threshold rule says, however s
   report_lag: Lag,
   reply_lag: Lag,
 ) {
-  with_busy_server(tick * report_lag, tick * reply_lag, () => {
+  with_busy_server(each(0, 1), tick * report_lag, tick * reply_lag, () => {
     callers = [("ann", ann), ("bo", bo)]
     endings = tasks.map(callers, ((client, acts)) => play(client, acts))
 

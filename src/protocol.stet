@@ -24,6 +24,12 @@ pub type Command =
   | why
   | reset(trip: Int)
 
+// Unlike a Command, this is carried out a second at a time. `time` is a reading of clock.seconds.
+pub data Advance { time: Int }
+
+// Why an advance stopped.
+pub type Stop = time | busy
+
 // Returns none for a datagram that gets no reply: one that isn't text, or that is itself a reply.
 // Two servers that refused each other's refusals would never stop.
 pub fn parse_request(datagram: [u8]) -> Request? {
@@ -33,6 +39,14 @@ pub fn parse_request(datagram: [u8]) -> Request? {
   tag: Text? = if is_tagged { words.remove(0) } else { none }
   if words.first() is some(verb) and server_words.has(verb) { return none }
   Request { tag, words }
+}
+
+// Returns none if the request doesn't have the words of an advance.
+pub fn Request.advance(self) -> Advance? fails Refusal {
+  match @words {
+    ["advance", time] => Advance { time: parse_number(time) }
+    else => none
+  }
 }
 
 pub fn Request.command(self) -> Command fails Refusal {
@@ -80,6 +94,8 @@ pub fn numbered_reading(report: Report) -> Text {
 pub fn report_lines(reports: [Report]) -> Text {
   reports.map(report => "report {numbered_reading(report)}\n").join("")
 }
+
+pub fn ending(time: Int, stop: Stop) -> Text { "{reading(points.clock, time)} stop={stop.name}" }
 
 pub fn description(point: Point) -> Text {
   text = "{point.label()}:{point.measure().name}"

@@ -10,4 +10,6 @@ pub table Refusal   | explanation: Str {
   still_cold        | "the coil hasn't warmed up yet"
   bad_threshold     | "a threshold is a whole number, from 1 up"
   too_many_watchers | "too many callers are watching points"
+  clock_running     | "set clock.speed to 0 first"
+  too_far           | "that time is more than a day ahead"
 }

@@ -4,12 +4,13 @@ import net
 import shared_state { SharedState, Table, Visitor }
 import ./pace { Pace, Speed }
 import ./points { Point, Values }
-import ./protocol { Command }
+import ./protocol { Advance, Command, Stop }
 import ./refusal { Refusal }
 import ./unit { Unit }
 import ./watches { Report, Threshold, Watch, Watches }
 
 const max_watchers = 1000
+const max_advance = 86_400  // seconds
 
 pub shared port Shared = SharedState<State>
 
@@ -186,6 +187,50 @@ fn State.run(edit self, seconds: Int) {
   claim old @unit.trip() is none or @unit.trip() == old @unit.trip()
 
   @unit.run(seconds)
+}
+
+// ## Advancing
+
+pub fn State.admit(self, advance: Advance) fails Refusal {
+  claim if @unit.value(:unit(:clock_speed)) > 0 {
+    fails Refusal.clock_running
+  } else if advance.time - @time() > 86_400 {
+    fails Refusal.too_far
+  } else {
+    succeeds
+  }
+
+  if not @is_paused() { fail :clock_running }
+  if advance.time > @time() + max_advance { fail :too_far }
+}
+
+pub type Progress = moved(List<Delivery>) | stopped(time: Int, Stop)
+
+// Runs one second of an advance and checks the watches, unless the advance has to stop here. A
+// second doesn't depend on which advance runs it, so a trial can be split anywhere.
+pub fn State.advance(edit self, advance: Advance, is_busy: Bool, now: MonotonicTime) -> Progress {
+  // It goes a second at a time, never past its time, and a stop changes nothing.
+  claim match result {
+    :moved(_) => @time() == (old self).time() + 1 and @time() <= advance.time and not is_busy
+    :stopped(time, _) => time == @time() and identical(self, old self)
+  }
+
+  // It gives the first reason that applies.
+  claim if result is :stopped(time, stop) {
+    match stop {
+      :time => time >= advance.time
+      :busy => time < advance.time and is_busy
+    }
+  }
+
+  // It ends no trip and no override, so the clock stays paused.
+  claim old @unit.trip() is none or @unit.trip() == old @unit.trip()
+  claim identical(@unit.overrides, old @unit.overrides) and @unit.speed() == old @unit.speed()
+
+  if @time() >= advance.time { return :stopped(@time(), :time) }
+  if is_busy { return :stopped(@time(), :busy) }
+  @run(1)
+  :moved(@take_reports(now))
 }
 
 // ## Watches
