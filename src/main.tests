@@ -430,6 +430,14 @@ test "an advance is refused for its words, then for a running clock, then for go
     (0, "advance soon", "bad_number"),
     (0, "advance", "bad_request"),
     (0, "advance 28900 until", "bad_request"),
+    (0, "advance 28900 until attic.temp above 0", "unknown_point"),
+    (0, "advance 28900 until lobby.temp near 220", "bad_request"),
+    (0, "advance 28900 until lobby.temp above 22.5", "bad_number"),
+    (0, "advance soon until attic.temp near warm", "bad_request"),
+    (0, "advance soon until attic.temp above 0", "bad_number"),
+    (0, "advance 115201 until attic.temp above warm", "unknown_point"),
+    (0, "advance 115201 until lobby.temp above 0", "too_far"),
+    (1, "advance 28900 until attic.temp above 0", "unknown_point"),
     (0, "set clock.speed 3601", "out_of_range"),
     (600, "advance 40000", "clock_running"),
     (1, "advance 0", "clock_running"),
@@ -440,6 +448,70 @@ test "an advance is refused for its words, then for a running clock, then for go
   with_server(speed, () => {
     expect ask(request).starts_with("error {refusal} ")
     expect value_of("clock.seconds") == 28_800
+  })
+}
+
+test "`until` is strict, is tried before the first second, and comes before `time`" {
+  (request, ending) = each(
+    ("28900 until clock.seconds above 28899", "28900 stop=until"),
+    ("28900 until clock.seconds above 28900", "28900 stop=time"),
+    ("28900 until clock.seconds below 28800", "28900 stop=time"),
+    ("28900 until clock.seconds below 28801", "28800 stop=until"),
+    ("0 until clock.speed below 1", "28800 stop=until"),
+    ("30000 until freeze.trip above -9223372036854775808", "28800 stop=until"),
+    ("28801 until freeze.trip below -9223372036854775808", "28801 stop=time"),
+  )
+
+  with_server(0, () => {
+    expect ask("advance {request}") == "ok clock.seconds={ending}\n"
+  })
+}
+
+fn let_in_freezing_air() {
+  expect ask("watch freeze.temp 50") == "ok freeze.temp=220 number=1 at=28800\n"
+  expect ask("set outdoor.damper 100") == "ok\n" and ask("set outdoor.temp -250") == "ok\n"
+}
+
+const fall_to_the_trip: List<Text> = [
+  "report freeze.temp=169 number=2 at=28840",
+  "report freeze.temp=118 number=3 at=28869",
+  "report freeze.temp=68 number=4 at=28903",
+]
+
+test "an advance shows the fall that trips the unit, and a trip stops it only if it's asked to" {
+  with_server(0, () => {
+    let_in_freezing_air()
+    (request, reply) =
+      ("advance 30000 until freeze.trip above 0", "ok clock.seconds=28935 stop=until")
+    expect exchange("ann", request) == fall_to_the_trip + [reply]
+    expect exchange("ann", request) == [reply]
+
+    expect ask("reset 1").starts_with("error still_cold ")
+    expect exchange("ann", "advance 30000 until freeze.temp above 69").last()
+      == "ok clock.seconds=28938 stop=until"
+    expect ask("reset 1") == "ok\n"
+    expect exchange("ann", "advance 36000").last() == "ok clock.seconds=36000 stop=time"
+    expect value_of("freeze.trip") == 2
+  })
+}
+
+test "135 advances of a second each give the same reports and readings as one" {
+  with_server(0, () => {
+    let_in_freezing_air()
+    _ = exchange("ann", "advance 30000 until freeze.trip above 0")
+    readings = ask("read")
+
+    scenarios.kill()
+    scenarios.start(["--port", "8090", "--speed", "0"])
+    let_in_freezing_air()
+    var reports = List<Text>()
+    for time in 28_801..=28_935 {
+      var lines = exchange("ann", "advance {time}")
+      expect lines.pop() == "ok clock.seconds={time} stop=time"
+      reports.append(lines)
+    }
+
+    expect reports == fall_to_the_trip and ask("read") == readings
   })
 }
 

@@ -25,10 +25,12 @@ pub type Command =
   | reset(trip: Int)
 
 // Unlike a Command, this is carried out a second at a time. `time` is a reading of clock.seconds.
-pub data Advance { time: Int }
+pub data Advance { time: Int, until: Condition? = none }
+pub data Condition { point: Point, side: Side, value: Int }
+pub type Side = above | below
 
 // Why an advance stopped.
-pub type Stop = time | busy
+pub type Stop = until | time | busy
 
 // Returns none for a datagram that gets no reply: one that isn't text, or that is itself a reply.
 // Two servers that refused each other's refusals would never stop.
@@ -45,6 +47,13 @@ pub fn parse_request(datagram: [u8]) -> Request? {
 pub fn Request.advance(self) -> Advance? fails Refusal {
   match @words {
     ["advance", time] => Advance { time: parse_number(time) }
+    ["advance", time, "until", label, word, value] => {
+      side = Side.from_name(word) else return none
+      Advance {
+        time: parse_number(time),
+        until: Condition { point: parse_point(label), side, value: parse_number(value) },
+      }
+    }
     else => none
   }
 }

@@ -4,7 +4,7 @@ import net
 import shared_state { SharedState, Table, Visitor }
 import ./pace { Pace, Speed }
 import ./points { Point, Values }
-import ./protocol { Advance, Command, Stop }
+import ./protocol { Advance, Command, Condition, Stop }
 import ./refusal { Refusal }
 import ./unit { Unit }
 import ./watches { Report, Threshold, Watch, Watches }
@@ -204,6 +204,20 @@ pub fn State.admit(self, advance: Advance) fails Refusal {
   if advance.time > @time() + max_advance { fail :too_far }
 }
 
+fn State.meets(self, condition: Condition) -> Bool {
+  reading = @unit.value(condition.point)
+  match condition.side {
+    :above => reading > condition.value
+    :below => reading < condition.value
+  }
+}
+
+// The advance has an `until`, and its point reads strictly on that side of its value.
+spec fn State.has_reached(self, advance: Advance) -> Bool {
+  advance.until is some(until)
+    and (@unit.value(until.point) - until.value).sign() == if until.side is :above { 1 } else { -1 }
+}
+
 pub type Progress = moved(List<Delivery>) | stopped(time: Int, Stop)
 
 // Runs one second of an advance and checks the watches, unless the advance has to stop here. A
@@ -215,18 +229,16 @@ pub fn State.advance(edit self, advance: Advance, is_busy: Bool, now: MonotonicT
     :stopped(time, _) => time == @time() and identical(self, old self)
   }
 
-  // It gives the first reason that applies.
-  claim if result is :stopped(time, stop) {
-    match stop {
-      :time => time >= advance.time
-      :busy => time < advance.time and is_busy
-    }
-  }
+  // It never leaves a second that meets its `until`, and gives the first reason that applies.
+  claim (result is :stopped(_, :until)) == (old self).has_reached(advance)
+  claim if result is :stopped(time, :time) { time >= advance.time }
+  claim if result is :stopped(time, :busy) { time < advance.time and is_busy }
 
   // It ends no trip and no override, so the clock stays paused.
   claim old @unit.trip() is none or @unit.trip() == old @unit.trip()
   claim identical(@unit.overrides, old @unit.overrides) and @unit.speed() == old @unit.speed()
 
+  if advance.until is some(until) and @meets(until) { return :stopped(@time(), :until) }
   if @time() >= advance.time { return :stopped(@time(), :time) }
   if is_busy { return :stopped(@time(), :busy) }
   @run(1)
