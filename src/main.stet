@@ -9,6 +9,7 @@ import semaphore
 import serving
 import shared_state
 import tasks
+import ./outbox { Outbox }
 import ./pace { Speed }
 import ./protocol { Advance }
 import ./state { Delivery, Response, Shared }
@@ -81,14 +82,18 @@ fn answer(socket: net.Socket, datagram: Datagram) {
 // Sends the advance's reports as it goes, and returns what follows "ok" in its reply.
 fn run_advance(socket: net.Socket, advance: Advance) -> Text {
   deadline = Clock.monotonic() + max_advance_work
-  var is_busy = false
+  var outbox = Outbox.new(), is_busy = false
   loop {
-    match shared_state.change(
-      Shared,
-      (state, _) => state.advance(advance, is_busy, Clock.monotonic()),
-    ) {
-      :moved(deliveries) => send_reports(socket, deliveries)
-      :stopped(time, stop) => return protocol.ending(time, stop)
+    now = Clock.monotonic()
+    match shared_state.change(Shared, (state, _) => state.advance(advance, is_busy, now)) {
+      :moved(deliveries) => for delivery in deliveries {
+        full = outbox.add(delivery.watcher, protocol.report_lines(delivery.reports)) else continue
+        _ = Udp.reply(socket, delivery.watcher, full)
+      }
+      :stopped(time, stop) => {
+        for watcher, rest in outbox.finish() { _ = Udp.reply(socket, watcher, rest) }
+        return protocol.ending(time, stop)
+      }
     }
 
     is_busy = Clock.monotonic() >= deadline

@@ -423,6 +423,18 @@ test "a watcher hears each move in another caller's advance of a whole day" {
   })
 }
 
+test "an advance's reports share datagrams, and come before its reply" {
+  with_server(0, () => {
+    expect ask("watch clock.seconds 1") == "ok clock.seconds=28800 number=1 at=28800\n"
+    reports = List
+      .filled_by(100, at => 28_801 + at)
+      .map(time => "report clock.seconds={time} number={time - 28_799} at={time}\n")
+    expect ask("advance 28900") == reports[..89].join("")  // as many as fit in 4,096 bytes
+    expect listen("ann") == reports[89..].join("")
+    expect listen("ann") == "ok clock.seconds=28900 stop=time\n"
+  })
+}
+
 test "an advance is refused for its words, then for a running clock, then for going too far" {
   (speed, request, refusal) = each(
     (0, "advance 115201", "too_far"),
