@@ -26,9 +26,13 @@ fn expect_reply(socket: net.Socket, request: Str, start: Str) {
   if not reply.starts_with(start) { panic("{request} got {reply}") }
 }
 
+fn every_label(client: net.Socket) -> List<Text> {
+  ask(client, "read").words().list()[1..].map(reading => Text(reading.cut('=').0))
+}
+
 // Fills the server with 1,000 callers who each watch every point, while it runs at top speed.
 fn try_most_watchers(port: net.Port, client: net.Socket) {
-  labels = ask(client, "read").words().list()[1..].map(reading => Text(reading.cut('=').0))
+  labels = every_label(client)
   watchers = List.filled_by(1000, _ => connect(port))
   for watcher in watchers {
     for label in labels {
@@ -56,18 +60,48 @@ fn try_most_watchers(port: net.Port, client: net.Socket) {
   panic("no place was freed")
 }
 
-fn main() {
+// A day's advance with 1,000 watchers has to give way, and leave the server free at once.
+fn try_busy_advance(port: net.Port, client: net.Socket, labels: [Text]) {
+  watchers = List.filled_by(1000, _ => connect(port))
+  for watcher in watchers {
+    for label in labels { expect_reply(watcher, "watch {label} 1", "ok {label}=") }
+  }
+
+  asked = Clock.monotonic()
+  reply = ask(client, "advance 115200")
+  answered = Clock.monotonic()
+  time = reply.strip_prefix("ok clock.seconds=")?.strip_suffix(" stop=busy\n")?.to_int()
+    else panic("the advance got {reply}")
+  if time <= 28_800 or answered - asked > 3s { panic("{reply} took {answered - asked}") }
+
+  expect_reply(client, "read clock.seconds", "ok clock.seconds={time}\n")
+  if Clock.monotonic() - answered > 1s { panic("the server was still busy after its reply") }
+  for watcher in watchers {
+    if not receive(watcher).starts_with("report clock.seconds=28801 number=2 at=28801\n") {
+      panic("a watcher missed the first second")
+    }
+  }
+}
+
+fn with_server(speed: Int, trial: fn(net.Port, net.Socket)) {
   program = Env.get("PROGRAM") else panic("PROGRAM isn't set")
   port = settings.port("PORT") else panic("PORT isn't set")
-  command = exec.any_program(program, ["--port", "{port}", "--speed", "3600"])
+  command = exec.any_program(program, ["--port", "{port}", "--speed", "{speed}"])
   :started(server) = exec.start(command, exec.Start { output: :pipe, error: :inherit })
     else panic("the server didn't start")
   if Exec.stream(server, :output)?.next() is none { panic("the server didn't start") }
 
-  client = connect(port)
-  expect_reply(client, "1 read server.people", "1 ok server.people=0\n")
-  expect_reply(client, "read{" lobby.people".repeat(314)}".pad_end(4096), "ok lobby.people=")
-  try_most_watchers(port, client)
-
+  trial(port, connect(port))
   if exec.stop(server, :term, 10s) is not :exited(0) { panic("the server didn't stop cleanly") }
+}
+
+fn main() {
+  with_server(3600, (port, client) => {
+    expect_reply(client, "1 read server.people", "1 ok server.people=0\n")
+    expect_reply(client, "read{" lobby.people".repeat(314)}".pad_end(4096), "ok lobby.people=")
+    try_most_watchers(port, client)
+  })
+
+  with_server(0, (port, client) => try_busy_advance(port, client, ["clock.seconds"]))
+  with_server(0, (port, client) => try_busy_advance(port, client, every_label(client)))
 }
