@@ -55,6 +55,9 @@ fn answer(socket: net.Socket, datagram: Datagram) {
   // A request that's refused commits nothing, even if the parser is what refuses it.
   claim if protocol.Request.refuse called { shared_state.change never returned _ }
 
+  // An advance runs only once it has been let in.
+  claim before state.State.advance(_, stepped, _, _) { state.State.admit(_, stepped) returned _ }
+
   request = protocol.parse_request(datagram.bytes) else return
   var deliveries = List<Delivery>()
   reply = {

@@ -40,7 +40,21 @@ pub fn State.respond(
   caller: net.Peer,
   now: MonotonicTime,
 ) -> Response {
+  claim succeeds == (old self).allows(command, caller)
   claim if fails { identical(self, old self) }
+
+  // The answer is the request's own, and nothing else changes an override.
+  claim if succeeds {
+    State.carry_out(_, command, caller, _) returned result.answer
+  }
+
+  claim every point: Point {
+    @unit.overrides.get(point) == match command {
+      :set(named, value) if succeeds and named == point => value
+      :release(named) if named == point => none
+      else => (old @unit).overrides.get(point)
+    }
+  }
 
   // While paused, these requests don't move the clock, and nor does the one that starts it again.
   claim if (old self).is_paused() { @time() == (old self).time() }
@@ -50,6 +64,19 @@ pub fn State.respond(
   claim old @unit.trip() is none
     or @unit.trip() == old @unit.trip()
     or (command is :reset(number) and old @unit.trip() == number)
+
+  // While paused, a write brings every caller just what it's owed, and a watch leaves nothing owed.
+  claim if succeeds and command is :set(_, _) | :release(_) | :reset(_) {
+    if (old self).is_paused() or @is_paused() {
+      (old self).is_paid_by(result.deliveries, @unit.values(), now)
+    } else {
+      result.deliveries.is_empty()
+    }
+  }
+
+  claim if succeeds and @is_paused() and command is :watch(_, _) {
+    every report: Report { not @owes(caller, report, @unit.values(), now) }
+  }
 
   speed = @unit.speed()
   answer = @carry_out(command, caller, now)
@@ -179,6 +206,10 @@ pub fn State.keep_time(edit self, now: MonotonicTime) {
   claim if (old self).is_paused() { identical(@unit, old @unit) }
   claim identical(@watchers, old @watchers)
 
+  // Time ends neither an override nor a trip.
+  claim identical(@unit.overrides, old @unit.overrides)
+  claim old @unit.trip() is none or @unit.trip() == old @unit.trip()
+
   @run(@pace.take_due(@unit.speed(), now))
 }
 
@@ -234,6 +265,9 @@ pub fn State.advance(edit self, advance: Advance, is_busy: Bool, now: MonotonicT
   claim if result is :stopped(time, :time) { time >= advance.time }
   claim if result is :stopped(time, :busy) { time < advance.time and is_busy }
 
+  // After each second, every caller is sent just what it's owed.
+  claim if result is :moved(deliveries) { (old self).is_paid_by(deliveries, @unit.values(), now) }
+
   // It ends no trip and no override, so the clock stays paused.
   claim old @unit.trip() is none or @unit.trip() == old @unit.trip()
   claim identical(@unit.overrides, old @unit.overrides) and @unit.speed() == old @unit.speed()
@@ -243,6 +277,26 @@ pub fn State.advance(edit self, advance: Advance, is_busy: Bool, now: MonotonicT
   if is_busy { return :stopped(@time(), :busy) }
   @run(1)
   :moved(@take_reports(now))
+}
+
+// What the building does in a second doesn't depend on the advance, the real time or the watches.
+pub proof fn a_second_is_the_same_in_any_advance(
+  one: State,
+  other: State,
+  advances: (Advance, Advance),
+  times: (MonotonicTime, MonotonicTime),
+) {
+  require identical(one.unit, other.unit)
+  claim if one.after(advances.0, times.0) is some(unit)
+      and other.after(advances.1, times.1) is some(again) {
+    identical(unit, again)
+  }
+}
+
+// For that proof: the building after the advance's next second, unless it stops first.
+fn State.after(self, advance: Advance, now: MonotonicTime) -> Unit? {
+  var next = copy self
+  if next.advance(advance, false, now) is :moved(_) { next.unit } else { none }
 }
 
 // ## Watches
@@ -308,19 +362,23 @@ spec fn is_sent(deliveries: [Delivery], caller: net.Peer, report: Report) -> Boo
   any delivery in deliveries { delivery.watcher == caller and delivery.reports.has(report) }
 }
 
+// The deliveries hold just the reports that the callers' own watches owe them at these values.
+spec fn State.is_paid_by(self, deliveries: [Delivery], values: Values, now: MonotonicTime) -> Bool {
+  every caller: net.Peer {
+    every report: Report {
+      is_sent(deliveries, caller, report)
+        == (@watchers.keys().has(caller) and @owes(caller, report, values, now))
+    }
+  }
+}
+
 // Returns the reports that are due, and forgets the callers who have no watches left.
 pub fn State.take_reports(edit self, now: MonotonicTime) -> List<Delivery> {
   // Watching leaves the simulation alone.
   claim identical(@unit, old @unit)
 
   // Each caller is sent just what its own watches owe it, going by the values that it would read.
-  claim every caller: net.Peer {
-    every report: Report {
-      is_sent(result, caller, report)
-        == ((old @watchers).keys().has(caller)
-          and (old self).owes(caller, report, (old @unit).values(), now))
-    }
-  }
+  claim (old self).is_paid_by(result, (old @unit).values(), now)
 
   (values, watchers) = (@unit.values(), @watchers.keys())
   var deliveries = List<Delivery>()
