@@ -1,7 +1,8 @@
 # Notes
 
 ## Open questions
-None.
+- **Should a rewind be able to end a freeze trip?** It can't. The ticket puts the equipment back as it was, but makes no exception to rule 2. So during a trip, a rewind is refused with `cannot_rewind`, unless the mark was made during that same trip. Reset the trip, and then rewind.
+- **Should a rewind take back the trips' numbers?** It doesn't, or a late copy of `reset 1` could clear a later trip, against rule 2. So a trial that tripped as 1 trips as 2 when it's run again, and its `reset 1` is refused with `wrong_trip`. It goes the same way only if it resets the number that `freeze.trip` reads.
 
 ## Rules that must always hold
 1. The fan never runs while every room's damper is shut, whatever I command.
@@ -14,7 +15,9 @@ None.
 8. A room that's shut off asks nothing of the unit, even past its CO₂ limit. It's shut off while its damper is set to 0 and also reads 0.
 9. No room asks for cooling when it reads half a degree or more below its target, or for heat when it reads that much above, whatever put it there.
 10. A trial can be repeated. On a server that stays paused from its start, the same requests at the same simulated times give the same readings and reports, however the time between is split into advances, and however long I wait, so long as no watch lapses.
-11. While paused, the clock moves only by an advance, never backward, and never past that advance's TIME or the first second that meets its `until`.
+11. While paused, the clock moves only by an advance, never backward, and never past that advance's TIME or the first second that meets its `until`. The one exception is a rewind, which takes it to the marked time.
+12. After a rewind, the same requests at the same simulated times give the rooms the same temperatures, stale air and flows as they did after the mark. Rule 2 outranks this, so a reset has to name a new trip by its new number.
+13. Marking changes no reading and no report, then or later, until I rewind.
 
 ## Other rules
 - `why` names the one room that sets the fan. So it can name a room that wants heat while the cooling coil works for another.
@@ -46,5 +49,7 @@ None.
 - The old speed counts up to the moment that a new one is set, so the clock may move on a little just before a pause is answered. If the server has stalled, it makes up at most a simulated hour then, and drops the rest.
 - An advance with several faults is refused for its words first, and then for its TIME, POINT and VALUE in that order. As in other requests, a number that doesn't fit in 64 bits is a `bad_number`.
 - An advance's reports are in order of time for each caller. One caller may hear of a later second before another hears of an earlier one.
+- A rewind to a mark that was made during a trip brings that trip back, with its number, even if it has been reset since. It then has to be reset again.
+- A late copy of a `mark` or a `rewind` is carried out when it arrives, like any other write.
 - At most 1,000 callers can have watches at once. More get `too_many_watchers`. A place is free as soon as its caller ends its last watch, or at the next check if that watch lapses.
 - A datagram gets no reply if it's blank, too long or not ASCII text, or if its first word after any number is `ok`, `error` or `report`.
