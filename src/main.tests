@@ -529,6 +529,31 @@ test "135 advances of a second each give the same reports and readings as one" {
   })
 }
 
+// ## Marking and rewinding
+
+test "a mark gives the time, and changes no reading or report" {
+  with_server(0, () => {
+    let_in_freezing_air()
+    readings = ask("read")
+    expect ask("7 mark") == "7 ok clock.seconds=28800\n"
+    expect drain("ann").is_empty() and ask("read") == readings
+
+    expect exchange("ann", "advance 30000 until freeze.trip above 0")
+      == fall_to_the_trip + ["ok clock.seconds=28935 stop=until"]
+    expect ask("mark") == "ok clock.seconds=28935\n"
+  })
+}
+
+test "a mark is refused for its words, and then for a running clock" {
+  (speed, request, refusal) = each(
+    (0, "mark now", "bad_request"),
+    (600, "mark now", "bad_request"),
+    (600, "mark", "clock_running"),
+  )
+
+  with_server(speed, () => { expect ask(request).starts_with("error {refusal} ") })
+}
+
 // ## A busy socket
 
 // Each datagram takes a while to go out, and the server's other tasks may run meanwhile. On a real

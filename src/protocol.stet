@@ -23,6 +23,7 @@ pub type Command =
   | unwatch(Point)
   | why
   | reset(trip: Int)
+  | mark
 
 // Unlike a Command, this is carried out a second at a time. `time` is a reading of clock.seconds.
 pub data Advance { time: Int, until: Condition? = none }
@@ -70,6 +71,7 @@ pub fn Request.command(self) -> Command fails Refusal {
     ["unwatch", label] => :unwatch(parse_point(label))
     ["why"] => :why
     ["reset", trip] => :reset(parse_number(trip))
+    ["mark"] => :mark
     else => fail :bad_request
   }
 }

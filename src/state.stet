@@ -14,7 +14,12 @@ const max_advance = 86_400  // seconds
 
 pub shared port Shared = SharedState<State>
 
-pub type State { unit: Unit, pace: Pace, watchers: Table<net.Peer, Watches> = Table() }
+pub type State {
+  unit: Unit,
+  pace: Pace,
+  watchers: Table<net.Peer, Watches> = Table(),
+  marked: Frozen<Unit>? = none,  // frozen, so that a draft doesn't copy it
+}
   // Only a caller who has a watch takes a place among the watchers.
   claim every caller: net.Peer {
     if @watchers.get(caller) is some(watches) { not watches.is_empty() }
@@ -106,7 +111,7 @@ fn State.reports_after(
       reports = @observe(caller, @unit.values(), now)
       if reports.is_empty() { [] } else { [Delivery { watcher: caller, reports }] }
     }
-    :points | :read(_) | :overrides | :unwatch(_) | :why => []
+    :points | :read(_) | :overrides | :unwatch(_) | :why | :mark => []
   }
 }
 
@@ -118,6 +123,7 @@ spec fn State.allows(self, command: Command, caller: net.Peer) -> Bool {
     :watch(_, _) => @watchers.size() < 1000 or @watchers.has(caller)
     :reset(number) =>
       @unit.trip() is none or (@unit.trip() == number and @unit.value(:unit(:freeze_temp)) >= 70)
+    :mark => @unit.value(:unit(:clock_speed)) == 0
   }
 }
 
@@ -190,6 +196,10 @@ fn State.carry_out(edit self, command: Command, caller: net.Peer, now: Monotonic
     :reset(trip) => {
       @unit.reset(trip)
       ""
+    }
+    :mark => {
+      @mark()
+      protocol.reading(points.clock, @time())
     }
   }
 }
@@ -297,6 +307,13 @@ pub proof fn a_second_is_the_same_in_any_advance(
 fn State.after(self, advance: Advance, now: MonotonicTime) -> Unit? {
   var next = copy self
   if next.advance(advance, false, now) is :moved(_) { next.unit } else { none }
+}
+
+// ## The mark
+
+fn State.mark(edit self) fails Refusal {
+  if not @is_paused() { fail :clock_running }
+  @marked = Frozen.of(@unit)
 }
 
 // ## Watches
