@@ -39,10 +39,15 @@ pub type Equipment {
       and @positions.cooling_valve == 0
   }
 
-  // A trip has the latest number, which is never 0 and never comes round again.
-  claim if @trip is some(number) { number == @trip_count and number > 0 }
-  claim every method {
-    @trip_count == old @trip_count + if old @trip is none and @trip is not none { 1 } else { 0 }
+  // A new trip has the next number, which is never 0 and never comes round again. A rewind can
+  // bring an old trip back, but makes no new one.
+  claim if @trip is some(number) { 0 < number <= @trip_count }
+  claim every method except [rewind] {
+    if old @trip is none and @trip is some(number) {
+      number == old @trip_count + 1 and @trip_count == number
+    } else {
+      @trip_count == old @trip_count
+    }
   }
 
   // Only a reset ends a trip.
@@ -92,6 +97,21 @@ pub fn Equipment.reset(edit self, trip: Int, coil: Temperature) fails Refusal {
   if trip != current { fail :wrong_trip }
   if coil < reset_temperature { fail :still_cold }
   @trip = none
+}
+
+// Goes back to an earlier copy of itself, unless that would end a trip. The trips since then keep
+// their numbers, so that a late copy of one's reset still can't clear the next.
+pub fn Equipment.rewind(edit self, marked: Equipment) fails Refusal {
+  require marked.trip_count <= @trip_count
+  claim succeeds == (old @trip is none or old @trip == marked.trip)
+  claim if succeeds {
+    @positions == marked.positions and @trip == marked.trip and @trip_count == old @trip_count
+  } else {
+    identical(self, old self)
+  }
+
+  if @trip is not none and @trip != marked.trip { fail :cannot_rewind }
+  self = Equipment { ..marked, trip_count: @trip_count }
 }
 
 // Springs take the equipment to these positions at once.

@@ -12,4 +12,5 @@ pub table Refusal   | explanation: Str {
   too_many_watchers | "too many callers are watching points"
   clock_running     | "set clock.speed to 0 first"
   too_far           | "that time is more than a day ahead"
+  cannot_rewind     | "nothing is marked, or a freeze trip has to be reset first"
 }

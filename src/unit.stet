@@ -99,6 +99,13 @@ fn Unit.step(edit self) {
   @seconds += 1
 }
 
+// Goes back to an earlier copy of itself, unless that would end a freeze trip.
+pub fn Unit.rewind(edit self, marked: Unit) {
+  var equipment = @equipment
+  equipment.rewind(marked.equipment)
+  self = Unit { ..marked, equipment }
+}
+
 // ## Freeze protection
 
 pub fn Unit.trip(self) -> Int? { @equipment.trip }

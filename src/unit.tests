@@ -240,6 +240,48 @@ test "each trip has the next number, and a reset goes by what the sensor shows" 
   }
 }
 
+// ## Rewinding
+
+// Runs until the unit trips, and then until the trip can be reset. Returns its number.
+fn Unit.run_to_warm_trip(edit self) -> Int {
+  while @get("freeze.trip") == 0 or @get("freeze.temp") < 70 { @run(1) }
+  @get("freeze.trip")
+}
+
+test "a rewind waits for a later trip's reset, and doesn't free its number" {
+  var unit = with_coils(outdoor: -50, heating: 0, cooling: 0)
+  marked = unit
+  for trip in 1..=3 {
+    expect unit.run_to_warm_trip() == trip
+    before = unit.values()
+    expect unit.rewind(marked) fails :cannot_rewind
+    expect unit.reset(trip - 1) fails :wrong_trip
+    expect unit.values() == before
+
+    unit.reset(trip)
+    unit.rewind(marked)
+    expect unit.values() == marked.values()
+  }
+}
+
+test "a rewind stays in the marked trip, or brings it back, but doesn't swap another for it" {
+  var unit = with_coils(outdoor: -50, heating: 0, cooling: 0)
+  expect unit.run_to_warm_trip() == 1
+  marked = unit
+  unit.run_minutes(1)
+  unit.rewind(marked)
+  expect unit.values() == marked.values()
+
+  for trip in 2..=3 {
+    unit.reset(1)
+    expect unit.run_to_warm_trip() == trip
+    expect unit.rewind(marked) fails :cannot_rewind
+    unit.reset(trip)
+    unit.rewind(marked)
+    expect unit.values() == marked.values()
+  }
+}
+
 // ## Overrides
 
 fn settable_points() -> List<Point> { points.all.filter(point => point.range() is not none) }
@@ -649,18 +691,50 @@ fn Unit.expect_rules_hold(self) {
   }
 }
 
+fn Unit.play(edit self, step: Step) {
+  match step {
+    :command(point, extreme) => @command(point, extreme)
+    :shut_every_damper => for room in Room.all { @set("{room.name}.damper", 0) }
+    :reset => @reset(@get("freeze.trip")) catch :still_cold {}
+    :wait(minutes) => @run_minutes(minutes)
+  }
+}
+
 test "the points obey the rules, whatever is commanded" (steps: List<Step>) {
   var unit = Unit.new()
   for step in steps {
-    match step {
-      :command(point, extreme) => unit.command(point, extreme)
-      :shut_every_damper => for room in Room.all { unit.set("{room.name}.damper", 0) }
-      :reset => unit.reset(unit.get("freeze.trip")) catch :still_cold {}
-      :wait(minutes) => unit.run_minutes(minutes)
-    }
-
+    unit.play(step)
     unit.expect_rules_hold()
   }
+}
+
+// Returns what the points read after each step, with 1 for any trip's number.
+fn Unit.record(edit self, steps: [Step]) -> List<Values> {
+  var history = List<Values>()
+  for step in steps + [Step.wait(5)] {
+    @play(step)
+    var values = @values()
+    values[:unit(:freeze_trip)] = @get("freeze.trip").sign()
+    history.push(values)
+  }
+
+  history
+}
+
+test "after a rewind, the same commands give the same readings, but for a trip's number" (
+  setup: [Step; 6],
+  trial: [Step; 8],
+  is_freezing: Bool,
+) {
+  var unit = if is_freezing { with_coils(outdoor: -50, heating: 0, cooling: 0) } else { Unit.new() }
+  for step in setup { unit.play(step) }
+  marked = unit
+  first = unit.record(trial)
+  if unit.trip() is not none { unit.reset(unit.run_to_warm_trip()) }
+
+  unit.rewind(marked)
+  expect unit.values() == marked.values()
+  expect unit.record(trial) == first
 }
 
 test "days of the worst weather and crowds stay within what the sensors can read" {
