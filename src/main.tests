@@ -544,14 +544,132 @@ test "a mark gives the time, and changes no reading or report" {
   })
 }
 
-test "a mark is refused for its words, and then for a running clock" {
+test "a mark or a rewind is refused for its words, then for a running clock, then for no mark" {
   (speed, request, refusal) = each(
     (0, "mark now", "bad_request"),
     (600, "mark now", "bad_request"),
     (600, "mark", "clock_running"),
+    (0, "rewind 28800", "bad_request"),
+    (600, "rewind 28800", "bad_request"),
+    (600, "rewind", "clock_running"),
+    (0, "rewind", "cannot_rewind"),
   )
 
-  with_server(speed, () => { expect ask(request).starts_with("error {refusal} ") })
+  with_server(speed, () => {
+    expect ask(request).starts_with("error {refusal} ")
+    expect ask("set clock.speed 0") == "ok\n"
+    expect ask("rewind").starts_with("error cannot_rewind ")
+  })
+}
+
+fn advance_to(time: Int, client: Str = "ann") {
+  expect send(client, "advance {time}") == "ok clock.seconds={time} stop=time\n"
+}
+
+test "two settings can be compared from the same morning, and the first repeats" {
+  with_server(0, () => {
+    advance_to(32_400)
+    expect ask("mark") == "ok clock.seconds=32400\n"
+    at_mark = ask("read")
+    var endings = List<Text>()
+    for (people, co2, temp) in [(20, 918, 229), (8, 754, 225), (20, 918, 229)] {
+      expect ask("set meeting.people {people}") == "ok\n"
+      advance_to(33_300)
+      expect ask("read meeting.co2 meeting.temp") == "ok meeting.co2={co2} meeting.temp={temp}\n"
+      endings.push(ask("read"))
+
+      expect ask("rewind") == "ok clock.seconds=32400\n"
+      expect ask("overrides") == "ok\n" and ask("read") == at_mark
+    }
+
+    expect endings[2] == endings[0]
+  })
+}
+
+test "a rewind brings back the overrides, and a damper that was on its way" {
+  with_server(0, () => {
+    expect ask("set lobby.target 200") == "ok\n" and ask("set outdoor.damper 100") == "ok\n"
+    advance_to(28_840)
+    expect ask("mark") == "ok clock.seconds=28840\n"
+    expect ask("release lobby.target") == "ok\n" and ask("set office.target 240") == "ok\n"
+    advance_to(30_000)
+
+    expect ask("rewind") == "ok clock.seconds=28840\n"
+    expect ask("overrides") == "ok outdoor.damper=100 lobby.target=200\n"
+    expect value_of("outdoor.damper") == 40
+    advance_to(28_850)
+    expect value_of("outdoor.damper") == 50
+  })
+}
+
+test "a watch carries on through a rewind, and is checked straight after its reply" {
+  with_server(0, () => {
+    expect ask("mark") == "ok clock.seconds=28800\n"
+    expect ask("watch meeting.people 1") == "ok meeting.people=0 number=1 at=28800\n"
+    expect exchange("ann", "advance 36000")
+      == ["report meeting.people=12 number=2 at=36000", "ok clock.seconds=36000 stop=time"]
+
+    expect ask("rewind") == "ok clock.seconds=28800\n"
+    expect listen("ann", 1ms) == "report meeting.people=0 number=3 at=28800\n"
+    expect ask("rewind") == "ok clock.seconds=28800\n" and drain("ann").is_empty()
+    expect exchange("ann", "advance 36000")
+      == ["report meeting.people=12 number=4 at=36000", "ok clock.seconds=36000 stop=time"]
+  })
+}
+
+test "all callers share one mark, until a restart" {
+  with_server(0, () => {
+    expect ask("mark") == "ok clock.seconds=28800\n"
+    advance_to(30_000)
+    expect send("bo", "mark") == "ok clock.seconds=30000\n"
+    advance_to(31_000, "bo")
+    expect ask("rewind") == "ok clock.seconds=30000\n"
+
+    scenarios.kill()
+    scenarios.start(["--port", "8090", "--speed", "0"])
+    expect ask("rewind").starts_with("error cannot_rewind ")
+  })
+}
+
+test "a mark lasts while the clock runs, and a rewind leaves the clock paused" {
+  with_server(600, () => {
+    expect ask("set clock.speed 0") == "ok\n"
+    (reply, time) = (ask("mark"), value_of("clock.seconds"))
+    expect reply == "ok clock.seconds={time}\n"
+    expect ask("release clock.speed") == "ok\n"
+    wait(1s)
+    for request in ["mark", "rewind"] { expect ask(request).starts_with("error clock_running ") }
+
+    expect ask("set clock.speed 0") == "ok\n"
+    expect value_of("clock.seconds") >= time + 600
+    expect ask("rewind") == reply
+    wait(1s)
+    expect value_of("clock.seconds") == time
+
+    // The real time since the mark isn't made up.
+    expect ask("release clock.speed") == "ok\n"
+    wait(1s)
+    expect 540 <= value_of("clock.seconds") - time <= 660
+  })
+}
+
+test "a rewind ends no trip, and a late copy of a reset from before it clears none after it" {
+  with_server(0, () => {
+    expect ask("set outdoor.damper 100") == "ok\n" and ask("set outdoor.temp -250") == "ok\n"
+    expect ask("mark") == "ok clock.seconds=28800\n"
+    at_mark = ask("read")
+    for trip in 1..=2 {
+      expect ask("advance 30000 until freeze.trip above 0") == "ok clock.seconds=28935 stop=until\n"
+      advance_to(28_938)
+      tripped = ask("read")
+      expect ask("rewind").starts_with("error cannot_rewind ")
+      expect ask("reset {trip - 1}").starts_with("error wrong_trip ")
+      expect ask("read") == tripped and value_of("freeze.trip") == trip
+
+      expect ask("reset {trip}") == "ok\n"
+      expect ask("rewind") == "ok clock.seconds=28800\n" and ask("read") == at_mark
+    }
+  })
 }
 
 // ## A busy socket

@@ -24,6 +24,7 @@ pub type Command =
   | why
   | reset(trip: Int)
   | mark
+  | rewind
 
 // Unlike a Command, this is carried out a second at a time. `time` is a reading of clock.seconds.
 pub data Advance { time: Int, until: Condition? = none }
@@ -72,6 +73,7 @@ pub fn Request.command(self) -> Command fails Refusal {
     ["why"] => :why
     ["reset", trip] => :reset(parse_number(trip))
     ["mark"] => :mark
+    ["rewind"] => :rewind
     else => fail :bad_request
   }
 }

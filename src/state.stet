@@ -106,7 +106,7 @@ fn State.reports_after(
   claim identical(@unit, old @unit)
 
   match command {
-    :set(_, _) | :release(_) | :reset(_) => @take_reports(now)
+    :set(_, _) | :release(_) | :reset(_) | :rewind => @take_reports(now)
     :watch(_, _) => {
       reports = @observe(caller, @unit.values(), now)
       if reports.is_empty() { [] } else { [Delivery { watcher: caller, reports }] }
@@ -124,6 +124,9 @@ spec fn State.allows(self, command: Command, caller: net.Peer) -> Bool {
     :reset(number) =>
       @unit.trip() is none or (@unit.trip() == number and @unit.value(:unit(:freeze_temp)) >= 70)
     :mark => @unit.value(:unit(:clock_speed)) == 0
+    :rewind => @unit.value(:unit(:clock_speed)) == 0
+      and @marked is some(marked)
+      and (@unit.trip() is none or @unit.trip() == marked.value.trip())
   }
 }
 
@@ -199,6 +202,10 @@ fn State.carry_out(edit self, command: Command, caller: net.Peer, now: Monotonic
     }
     :mark => {
       @mark()
+      protocol.reading(points.clock, @time())
+    }
+    :rewind => {
+      @rewind()
       protocol.reading(points.clock, @time())
     }
   }
@@ -314,6 +321,12 @@ fn State.after(self, advance: Advance, now: MonotonicTime) -> Unit? {
 fn State.mark(edit self) fails Refusal {
   if not @is_paused() { fail :clock_running }
   @marked = Frozen.of(@unit)
+}
+
+fn State.rewind(edit self) fails Refusal {
+  if not @is_paused() { fail :clock_running }
+  marked = @marked else fail :cannot_rewind
+  @unit.rewind(marked.value)
 }
 
 // ## Watches

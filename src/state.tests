@@ -34,6 +34,7 @@ test "no refused request changes anything" {
     ("reset 1", Refusal.still_cold),
     ("watch server.people 1", Refusal.too_many_watchers),
     ("mark", Refusal.clock_running),
+    ("rewind", Refusal.clock_running),
   )
 
   var state = with_most_watchers()
