@@ -747,6 +747,24 @@ test "an advance gives way after a real second, with its reports sent, and can b
   })
 }
 
+test "a rewind in the middle of another caller's advance waits for it, and for its reports" {
+  with_busy_server(speed: 0, report_time: 400ms, reply_time: 0ms, () => {
+    expect ask("mark") == "ok clock.seconds=28800\n"
+    expect ask("watch clock.seconds 1") == "ok clock.seconds=28800 number=1 at=28800\n"
+    (heard, reply) = tasks.all(
+      () => exchange("ann", "advance 28900"),
+      () => {
+        _ = tasks.sleep(200ms)
+        send("bo", "rewind", 5s)
+      },
+    )
+
+    expect heard.size == 101 and heard.last() == "ok clock.seconds=28900 stop=time"
+    expect reply == "ok clock.seconds=28800\n"
+    expect listen("ann") == "report clock.seconds=28800 number=102 at=28800\n"
+  })
+}
+
 type Count = Int where 0 <= it <= 4
 type SmallThreshold = Int where 1 <= it <= 3
 type Lag = Int where 0 <= it <= 3  // in ticks
@@ -853,11 +871,13 @@ type Move =
   | unwatch(Dial)
   | advance(Seconds)
   | advance_until(Seconds, Dial, is_above: Bool, Offset)
+  | mark
+  | rewind
 
 data ModelWatch { caller: Caller, dial: Dial, threshold: Int, last: Int, number: Int, at: Int }
 
-// The bare simulation and a list of watches. It knows nothing of real time.
-type Model { unit: Unit = Unit.new(0), watches: List<ModelWatch> = [] }
+// The bare simulation, its copy at the mark and a list of watches. It knows nothing of real time.
+type Model { unit: Unit = Unit.new(0), marked: Unit? = none, watches: List<ModelWatch> = [] }
 
 // A request, its reply, and the reports that it brings each caller.
 data Expected { request: Text, reply: Text = "ok", reports: List<(Caller, Text)> = [] }
@@ -889,6 +909,18 @@ fn Model.advance(edit self, time: Int, until: Str, is_met: fn(Model) -> Bool) ->
 
   reply = "ok clock.seconds={@get(:clock)} stop={if is_met(self) { "until" } else { "time" }}"
   Expected { request: "advance {time}{until}", reply, reports }
+}
+
+fn Model.rewind(edit self) -> Expected {
+  refused = Expected {
+    request: "rewind",
+    reply: "error cannot_rewind nothing is marked, or a freeze trip has to be reset first",
+  }
+
+  marked = @marked else return refused
+  if @unit.trip() is some(trip) and marked.trip() != trip { return refused }
+  @unit = marked
+  Expected { request: "rewind", reply: "ok clock.seconds={@get(:clock)}", reports: @check() }
 }
 
 fn Model.play(edit self, caller: Caller, move: Move) -> Expected {
@@ -927,6 +959,11 @@ fn Model.play(edit self, caller: Caller, move: Move) -> Expected {
         model => if is_above { model.get(dial) > value } else { model.get(dial) < value },
       )
     }
+    :mark => {
+      @marked = @unit
+      Expected { request: "mark", reply: "ok clock.seconds={now}" }
+    }
+    :rewind => @rewind()
   }
 }
 
@@ -972,5 +1009,16 @@ test "a trial goes as the model says, and the same again when it's split up and 
     scenarios.kill()
     scenarios.start(["--port", "8090", "--speed", "0"])
     expect run_trial(moves, piece, pause: 3s) == first
+  })
+}
+
+// Generated moves seldom get as far as a trip.
+test "a trial with marks before and during a trip goes as the model says" {
+  setup: List<Move> = [:watch(:sensor, 3), :set(:cold), :set(:intake), :advance(20), :mark]
+  to_trip: List<Move> = [:advance(40), :rewind, :advance(40), :advance(40), :advance(40)]
+  in_trip: List<Move> = [:rewind, :mark, :release(:cold), :advance(40), :rewind]
+  with_server(0, () => {
+    moves = (setup + to_trip + in_trip).map(move => (Caller.ann, move))
+    expect run_trial(moves, piece: none, pause: 0s).last()?.contains(" freeze.trip=1 ") == true
   })
 }
