@@ -60,13 +60,26 @@ fn try_most_watchers(port: net.Port, client: net.Socket) {
   panic("no place was freed")
 }
 
-// A day's advance with 1,000 watchers has to give way, and leave the server free at once.
-fn try_busy_advance(port: net.Port, client: net.Socket, labels: [Text]) {
+// Returns 1,000 callers who each watch these points of a paused server.
+fn watching(port: net.Port, labels: [Text]) -> List<net.Socket> {
   watchers = List.filled_by(1000, _ => connect(port))
   for watcher in watchers {
-    for label in labels { expect_reply(watcher, "watch {label} 1", "ok {label}=") }
+    for label in labels {
+      if Udp.write(watcher, "watch {label} 1") is not :sent { panic("the request wasn't sent") }
+    }
+
+    for label in labels {
+      reply = receive(watcher)
+      if not reply.starts_with("ok {label}=") { panic("watching {label} got {reply}") }
+    }
   }
 
+  watchers
+}
+
+// A day's advance with 1,000 watchers has to give way, and leave the server free at once.
+fn try_busy_advance(port: net.Port, client: net.Socket, labels: [Text]) {
+  watchers = watching(port, labels)
   asked = Clock.monotonic()
   reply = ask(client, "advance 115200")
   answered = Clock.monotonic()
@@ -79,6 +92,24 @@ fn try_busy_advance(port: net.Port, client: net.Socket, labels: [Text]) {
   for watcher in watchers {
     if not receive(watcher).starts_with("report clock.seconds=28801 number=2 at=28801\n") {
       panic("a watcher missed the first second")
+    }
+  }
+}
+
+// A rewind with 1,000 watchers of every point has to tell them all, promptly.
+fn try_crowded_rewind(port: net.Port, client: net.Socket) {
+  at_mark = ask(client, "read")
+  expect_reply(client, "mark", "ok clock.seconds=28800\n")
+  while ask(client, "advance 36000").ends_with(" stop=busy\n") {}
+  watchers = watching(port, every_label(client))
+
+  asked = Clock.monotonic()
+  expect_reply(client, "rewind", "ok clock.seconds=28800\n")
+  expect_reply(client, "read", at_mark)
+  if Clock.monotonic() - asked > 1s { panic("the rewind took over a second") }
+  for watcher in watchers {
+    if not receive(watcher).starts_with("report clock.seconds=28800 number=2 at=28800\n") {
+      panic("a watcher missed the rewind")
     }
   }
 }
@@ -104,4 +135,5 @@ fn main() {
 
   with_server(0, (port, client) => try_busy_advance(port, client, ["clock.seconds"]))
   with_server(0, (port, client) => try_busy_advance(port, client, every_label(client)))
+  with_server(0, (port, client) => try_crowded_rewind(port, client))
 }
