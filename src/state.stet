@@ -25,6 +25,9 @@ pub type State {
     if @watchers.get(caller) is some(watches) { not watches.is_empty() }
   }
 
+  // The marked building is paused, so a rewind leaves the clock paused.
+  claim if @marked is some(marked) { marked.value.speed() == 0 }
+
 fn State.visit_tables(edit self, edit visitor: Visitor) { @watchers.visit(edit visitor) }
 
 fn State.new(speed: Speed, now: MonotonicTime) -> State {
@@ -48,7 +51,7 @@ pub fn State.respond(
   claim succeeds == (old self).allows(command, caller)
   claim if fails { identical(self, old self) }
 
-  // The answer is the request's own, and nothing else changes an override.
+  // The answer is the request's own, and nothing else changes an override or the mark.
   claim if succeeds {
     State.carry_out(_, command, caller, _) returned result.answer
   }
@@ -57,21 +60,37 @@ pub fn State.respond(
     @unit.overrides.get(point) == match command {
       :set(named, value) if succeeds and named == point => value
       :release(named) if named == point => none
+      :rewind if succeeds and old @marked is some(marked) => marked.value.overrides.get(point)
       else => (old @unit).overrides.get(point)
     }
   }
 
-  // While paused, these requests don't move the clock, and nor does the one that starts it again.
-  claim if (old self).is_paused() { @time() == (old self).time() }
+  claim command is :mark or identical(@marked, old @marked)
 
-  // The clock runs only if the speed changes, and ends no trip.
-  claim @unit.speed() != old @unit.speed() or @time() == (old self).time()
+  // A mark remembers the building, and changes nothing else and reports nothing.
+  claim if command is :mark and succeeds {
+    @marked is some(marked)
+      and identical(marked.value, old @unit)
+      and identical(self, State { ..old self, marked: @marked })
+      and result.deliveries.is_empty()
+  }
+
+  // A rewind goes back to the mark, where the clock is still paused.
+  claim if command is :rewind and succeeds {
+    @marked is some(marked) and @unit.is_back_at(marked.value) and @is_paused()
+  }
+
+  // While paused, no other request moves the clock, and nor does the one that starts it again.
+  claim if (old self).is_paused() and command is not :rewind { @time() == (old self).time() }
+
+  // The clock runs only if the speed changes. Neither that nor a rewind ends a trip.
+  claim command is :rewind or @unit.speed() != old @unit.speed() or @time() == (old self).time()
   claim old @unit.trip() is none
     or @unit.trip() == old @unit.trip()
     or (command is :reset(number) and old @unit.trip() == number)
 
   // While paused, a write brings every caller just what it's owed, and a watch leaves nothing owed.
-  claim if succeeds and command is :set(_, _) | :release(_) | :reset(_) {
+  claim if succeeds and command is :set(_, _) | :release(_) | :reset(_) | :rewind {
     if (old self).is_paused() or @is_paused() {
       (old self).is_paid_by(result.deliveries, @unit.values(), now)
     } else {
@@ -132,17 +151,22 @@ spec fn State.allows(self, command: Command, caller: net.Peer) -> Bool {
 
 // Returns what follows "ok" in the reply.
 fn State.carry_out(edit self, command: Command, caller: net.Peer, now: MonotonicTime) -> Text {
-  // No other request ends a freeze trip, or starts one.
+  // Only a reset ends a freeze trip. No request starts one, but a rewind can bring the marked one
+  // back.
   claim @unit.trip() == old @unit.trip()
     or (command is :reset(number) and old @unit.trip() == number)
+    or (command is :rewind
+      and old @unit.trip() is none
+      and @marked is some(marked)
+      and @unit.trip() == marked.value.trip())
 
   claim if fails { identical(self, old self) }
 
   // A valid request is never refused.
   claim succeeds == (old self).allows(command, caller)
 
-  // Asking and watching leave the simulation alone, and no other request touches a watch.
-  claim command is :set(_, _) | :release(_) | :reset(_) or identical(@unit, old @unit)
+  // Asking, watching and marking leave the simulation alone, and only watching touches a watch.
+  claim command is :set(_, _) | :release(_) | :reset(_) | :rewind or identical(@unit, old @unit)
   claim command is :watch(_, _) | :unwatch(_) or identical(@watchers, old @watchers)
 
   // A request changes no other caller's watches.
@@ -157,6 +181,12 @@ fn State.carry_out(edit self, command: Command, caller: net.Peer, now: Monotonic
 
   claim if command is :why and succeeds { result == protocol.explanation(@unit.effort()) }
 
+  // A mark and a rewind answer with the marked time.
+  claim if command is :mark | :rewind and succeeds {
+    @marked is some(marked)
+      and result == protocol.reading(points.clock, marked.value.value(points.clock))
+  }
+
   // A watch, its end or a reset that's answered has taken effect.
   claim if command is :watch(point, threshold) and succeeds {
     @watch_on(caller, point) is some(kept)
@@ -167,11 +197,12 @@ fn State.carry_out(edit self, command: Command, caller: net.Peer, now: Monotonic
   claim if command is :unwatch(point) { @watch_on(caller, point) is none }
   claim if command is :reset(_) and succeeds { @unit.trip() is none }
 
-  // A request changes no override but the one that it names.
+  // A request changes no override but the one that it names, unless it's a rewind.
   claim every point: Point {
     @unit.overrides.get(point) == match command {
       :set(named, value) if succeeds and named == point => value
       :release(named) if named == point => none
+      :rewind if succeeds and old @marked is some(marked) => marked.value.overrides.get(point)
       else => (old @unit).overrides.get(point)
     }
   }
@@ -223,7 +254,8 @@ pub fn State.keep_time(edit self, now: MonotonicTime) {
   claim if (old self).is_paused() { identical(@unit, old @unit) }
   claim identical(@watchers, old @watchers)
 
-  // Time ends neither an override nor a trip.
+  // Time ends no override, no trip and no mark.
+  claim identical(@marked, old @marked)
   claim identical(@unit.overrides, old @unit.overrides)
   claim old @unit.trip() is none or @unit.trip() == old @unit.trip()
 
@@ -285,7 +317,8 @@ pub fn State.advance(edit self, advance: Advance, is_busy: Bool, now: MonotonicT
   // After each second, every caller is sent just what it's owed.
   claim if result is :moved(deliveries) { (old self).is_paid_by(deliveries, @unit.values(), now) }
 
-  // It ends no trip and no override, so the clock stays paused.
+  // It ends no mark, no trip and no override, so the clock stays paused.
+  claim identical(@marked, old @marked)
   claim old @unit.trip() is none or @unit.trip() == old @unit.trip()
   claim identical(@unit.overrides, old @unit.overrides) and @unit.speed() == old @unit.speed()
 
@@ -296,7 +329,8 @@ pub fn State.advance(edit self, advance: Advance, is_busy: Bool, now: MonotonicT
   :moved(@take_reports(now))
 }
 
-// What the building does in a second doesn't depend on the advance, the real time or the watches.
+// What the building does in a second doesn't depend on the advance, the real time, the watches or
+// the mark.
 pub proof fn a_second_is_the_same_in_any_advance(
   one: State,
   other: State,
@@ -404,8 +438,8 @@ spec fn State.is_paid_by(self, deliveries: [Delivery], values: Values, now: Mono
 
 // Returns the reports that are due, and forgets the callers who have no watches left.
 pub fn State.take_reports(edit self, now: MonotonicTime) -> List<Delivery> {
-  // Watching leaves the simulation alone.
-  claim identical(@unit, old @unit)
+  // Watching leaves the simulation and the mark alone.
+  claim identical(@unit, old @unit) and identical(@marked, old @marked)
 
   // Each caller is sent just what its own watches owe it, going by the values that it would read.
   claim (old self).is_paid_by(result, (old @unit).values(), now)

@@ -101,6 +101,9 @@ fn Unit.step(edit self) {
 
 // Goes back to an earlier copy of itself, unless that would end a freeze trip.
 pub fn Unit.rewind(edit self, marked: Unit) {
+  claim succeeds == (old @trip() is none or old @trip() == marked.trip())
+  claim if succeeds { @is_back_at(marked) } else { identical(self, old self) }
+
   var equipment = @equipment
   equipment.rewind(marked.equipment)
   self = Unit { ..marked, equipment }

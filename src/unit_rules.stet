@@ -25,6 +25,25 @@ pub proof fn a_shut_damper_passes_no_air(unit: Unit, room: Room) {
   }
 }
 
+// ## Rewinding
+
+// All is as it was in `marked`, but for the number that the next trip will get.
+pub spec fn Unit.is_back_at(self, marked: Unit) -> Bool {
+  identical(@overrides, marked.overrides)
+    and @usual_speed == marked.usual_speed
+    and @seconds == marked.seconds
+    and @equipment.positions == marked.equipment.positions
+    and @equipment.trip == marked.equipment.trip
+    and identical(@spaces, marked.spaces)
+    and identical(@thermostats, marked.thermostats)
+    and identical(@freeze_sensor, marked.freeze_sensor)
+}
+
+pub proof fn a_rewind_restores_every_reading(unit: Unit, marked: Unit, point: Point) {
+  require unit.is_back_at(marked)
+  claim unit.value(point) == marked.value(point)
+}
+
 // ## Overrides
 
 // The fan, dampers and valves, which take time to get where they're sent.
