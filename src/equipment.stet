@@ -26,7 +26,7 @@ pub data Positions {
 pub type Equipment {
   pub readonly positions: Positions = Positions {},
   pub readonly trip: Int? = none,
-  trip_count: Size = 0,
+  pub readonly trip_count: Size = 0,
 }
   // The fan never runs against fully closed dampers.
   claim @positions.fan == 0 or any damper in @positions.room_dampers { damper > 0 }

@@ -151,8 +151,10 @@ spec fn State.allows(self, command: Command, caller: net.Peer) -> Bool {
 
 // Returns what follows "ok" in the reply.
 fn State.carry_out(edit self, command: Command, caller: net.Peer, now: MonotonicTime) -> Text {
-  // Only a reset ends a freeze trip. No request starts one, but a rewind can bring the marked one
-  // back.
+  // No request frees a trip's number, so a late copy of a reset can't clear a later trip.
+  claim @unit.trip_count() == old @unit.trip_count()
+
+  // Only a reset ends a trip. No request starts one, but a rewind can bring the marked one back.
   claim @unit.trip() == old @unit.trip()
     or (command is :reset(number) and old @unit.trip() == number)
     or (command is :rewind
@@ -329,8 +331,7 @@ pub fn State.advance(edit self, advance: Advance, is_busy: Bool, now: MonotonicT
   :moved(@take_reports(now))
 }
 
-// What the building does in a second doesn't depend on the advance, the real time, the watches or
-// the mark.
+// A second in the building doesn't depend on the advance, the real time, the watches or the mark.
 pub proof fn a_second_is_the_same_in_any_advance(
   one: State,
   other: State,

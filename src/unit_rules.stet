@@ -27,6 +27,8 @@ pub proof fn a_shut_damper_passes_no_air(unit: Unit, room: Room) {
 
 // ## Rewinding
 
+pub spec fn Unit.trip_count(self) -> Int { @equipment.trip_count }
+
 // All is as it was in `marked`, but for the number that the next trip will get.
 pub spec fn Unit.is_back_at(self, marked: Unit) -> Bool {
   identical(@overrides, marked.overrides)
