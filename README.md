@@ -56,6 +56,20 @@ Start a new server paused, with `tmp/main --port 4780 --speed 0`, and this gives
     advance 36000                               # ok clock.seconds=36000 stop=time
     ask read freeze.trip                        # ok freeze.trip=2
 
+## Going back to a marked moment
+
+To compare two settings from the same morning, mark it and rewind. On a new paused server, with `ask` and `advance` as above:
+
+    advance 32400                        # ok clock.seconds=32400 stop=time
+    ask mark                             # ok clock.seconds=32400
+    ask set meeting.people 20            # ok
+    advance 33300                        # ok clock.seconds=33300 stop=time
+    ask read meeting.co2 meeting.temp    # ok meeting.co2=918 meeting.temp=229
+    ask rewind                           # ok clock.seconds=32400
+    ask set meeting.people 8             # ok
+    advance 33300                        # ok clock.seconds=33300 stop=time
+    ask read meeting.co2 meeting.temp    # ok meeting.co2=754 meeting.temp=225
+
 ## Requests
 
 A request is one datagram of ASCII words, of up to 4,096 bytes. The reply is one line, `ok …` or `error NAME explanation` (src/refusal.stet has the names). Begin a request with a number, as in `7 read fan.speed`, and its reply begins with the same digits. If no reply comes, ask again, since every request is safe to repeat.
@@ -73,8 +87,14 @@ A request is one datagram of ASCII words, of up to 4,096 bytes. The reply is one
 | `unwatch POINT` | Ends a watch |
 | `advance TIME` | While the clock is paused, runs the building until `clock.seconds` reads TIME, which can be up to 86,400 ahead |
 | `advance TIME until POINT above VALUE` | The same, but stops at the first second that the point reads over the value, or under it with `below` |
+| `mark` | While the clock is paused, remembers the building as it is, and gives `clock.seconds` |
+| `rewind` | While the clock is paused, takes the clock, rooms, thermostats, equipment and overrides back to the mark, and gives the marked `clock.seconds` |
 
 An advance runs as fast as it can, and no other request is carried out meanwhile. Its reply is `ok clock.seconds=N stop=WHY`, with the first of these that applies: `until`, which is also tried before the first second; `time`, also for a TIME that's past; or `busy`, when it has worked for a real second. Send it again to go on from there. A freeze trip stops it only if `until` says so.
+
+There's one mark, for all callers, and it lasts until the next `mark` or a restart, however often you rewind, and even if the clock runs meanwhile. Watches aren't part of it. They carry on from their last reports, so after a rewind `at` can go back while `number` goes on. Both requests are refused with `clock_running` unless the clock is paused, and a rewind with `cannot_rewind` if nothing is marked.
+
+A rewind never ends a freeze trip. During one it's refused with `cannot_rewind`, unless the mark was made during that same trip, so reset the trip first. A new trip after a rewind gets a new number, so a trial that you repeat should read `freeze.trip` before it resets.
 
 A watch belongs to the address and port that asked for it, and lasts five real minutes, so send it again every minute or two. That repeats its last report, with that report's time, which is also how to recover a lost one. Reports that are due together share a datagram, a line each. A caller's replies and reports are sent in the order that they're made, so no report is sent before its watch's first reply, or after the reply that ends it.
 
@@ -87,7 +107,7 @@ Every value is a whole number. Temperatures are in tenths of a degree Celsius, s
 | Points | Meaning |
 |-|-|
 | `clock.seconds` | Simulated time since the first midnight |
-| **`clock.speed`** | Simulated seconds in each real one, which is `--speed` unless it's set. At 0 the clock is paused, and only `advance` moves it. A new speed counts from when it's set, and a pause is never made up |
+| **`clock.speed`** | Simulated seconds in each real one, which is `--speed` unless it's set. At 0 the clock is paused, and only `advance` and `rewind` move it. A new speed counts from when it's set, and a pause is never made up |
 | **`outdoor.temp`**, **`outdoor.mean`** | The weather swings 6 °C either side of its mean, which is 14 °C unless it's set |
 | **`outdoor.damper`** | The percent of the fan's air that comes from outdoors |
 | `outdoor.free_cooling` | 1 while the unit chooses outdoor air for cooling |
@@ -111,25 +131,27 @@ To shut a room off, set its damper to 0. Once the damper reads 0, the room asks 
 These are proved for any commands, and of the values that a caller reads. The numbered ones follow the rules in NOTES.md.
 
 1. `fan.speed` is 0 whenever every room's damper reads 0.
-2. `freeze.temp` never reads 3 °C or less without a trip. During one, the fan is off, the outdoor damper and cooling valve are shut, and the heating valve is open. Neither time nor any request ends a trip, but a reset that names it once the sensor reads 7 °C. No two trips have the same number, until the server is restarted. Which air the sensor feels is only tested.
+2. `freeze.temp` never reads 3 °C or less without a trip. During one, the fan is off, the outdoor damper and cooling valve are shut, and the heating valve is open. Neither time nor any request ends a trip, but a reset that names it once the sensor reads 7 °C. No two trips have the same number, until the server is restarted, though a rewind can bring back the one that was marked. Which air the sensor feels is only tested.
 3. `outdoor.free_cooling` is 1 only if a room that isn't shut off asks for cooling and `outdoor.temp` is over a degree below `return.temp`. The unit then never asks for so much outdoor air as to undershoot `supply.target`, and otherwise it asks for no more than ventilation needs. Left alone, the damper moves toward what the unit asks for.
-4. A new watch begins from its point's value, with the threshold that was asked for, and `unwatch` ends it. Each check makes a report for a caller exactly when one of its own watches, which hasn't lapsed, has moved by the threshold since its last report. The report has the point's value, the time and the next number. This takes it that the library's table lists every watcher. While paused, such a check follows each second of an advance and each set, release or reset. The other checks' timing, when a watch lapses, and sending the reports in order with the replies are only tested.
+4. A new watch begins from its point's value, with the threshold that was asked for, and `unwatch` ends it. Each check makes a report for a caller exactly when one of its own watches, which hasn't lapsed, has moved by the threshold since its last report. The report has the point's value, the time and the next number. This takes it that the library's table lists every watcher. While paused, such a check follows each second of an advance and each set, release, reset or rewind. The other checks' timing, when a watch lapses, and sending the reports in order with the replies are only tested.
 5. A room's flow reads 0 if its damper is shut or the fan is off. At the same fan speed, opening one damper lessens the air of every other room that has any, though its reading may round to the same. How much each room gets is only tested.
 6. The room that `why` names has the greatest `ROOM.demand`, with ties settled as NOTES.md says, and sets the fan speed that the unit asks for. It names no room exactly when there's a trip, the fan is stopped or every demand is 0, and tells those apart. The reply's words are only tested.
-7. A refused request changes nothing, whichever it is. Once it's parsed, a request is refused only for a read-only point, a value out of range, a reset that's early or names another trip, a 1,001st watcher, or an advance while the clock runs or to more than 86,400 ahead. Only callers who have a watch count as watchers. The ranges themselves are only tested.
+7. A refused request changes nothing, whichever it is. Once it's parsed, a request is refused only for a read-only point, a value out of range, a reset that's early or names another trip, a 1,001st watcher, an advance, mark or rewind while the clock runs, an advance to more than 86,400 ahead, or a rewind that has no mark or would end a trip. Only callers who have a watch count as watchers. The ranges themselves are only tested.
 8. While a room's damper is set to 0 and reads 0, its `ROOM.demand` is 0, `why` doesn't name it, and the unit plans as for a room that asks for nothing. That nothing set in it shows outside it while the fan runs is only tested.
 9. A room whose `ROOM.temp` is 5 or more below its target asks for no cooling, and one that's 5 or more above asks for no heat. That a room does ask for the cooling or heat that it needs, and settles at its target without flicking, is only tested.
 10. While paused, waiting changes no reading. What the building does in a second of an advance doesn't depend on which advance runs it, on the real time or on who is watching. That a whole trial repeats, with its reports, is only tested, against a plain model.
-11. While paused, neither waiting nor any other request moves the clock. Each step of an advance moves it on by one second, never past TIME, and never from a second that meets the `until`. An advance stops for the first reason that applies. When it counts as `busy`, and the loop that repeats the steps, are only tested.
+11. While paused, neither waiting nor any request but an advance or a rewind moves the clock. Each step of an advance moves it on by one second, never past TIME, and never from a second that meets the `until`. An advance stops for the first reason that applies. When it counts as `busy`, and the loop that repeats the steps, are only tested.
+12. A rewind puts the clock, rooms, thermostats, equipment and overrides back exactly as they were marked, so every point reads as it did then, and the clock is still paused. That the same requests then lead to the same readings, but for a new trip's number, is only tested.
+13. A mark remembers the building, changes nothing else and brings no report. No other request changes the mark, and nor does time. What the building does in a second of an advance doesn't depend on it. That a whole trial's readings and reports don't is only tested, against the plain model.
 
 Also proved:
-- An override lasts until its own point is set or released. The fan, a damper or a valve moves toward it every second, unless rule 1 or 2 outranks it, and any other point shows it at once. A room at its CO₂ limit asks for all the fresh air that it can, unless it's shut off.
+- An override lasts until its own point is set or released, or until a rewind. The fan, a damper or a valve moves toward it every second, unless rule 1 or 2 outranks it, and any other point shows it at once. A room at its CO₂ limit asks for all the fresh air that it can, unless it's shut off.
 - Unless it's overridden, a room's reheat valve moves toward the heat that the room asks for. So it moves toward shut in a room that's shut off, or half a degree too warm.
 - While the fan is stopped without a trip, the outdoor damper and both coils move toward shut, unless they're overridden.
 
 The rest is only tested. That includes the temperatures and stale air, the weather and the people, how fast things move, which sensor each point shows, parsing requests, the text of replies, and keeping time while the clock runs.
 
-It's checked at run time that the simulation's numbers are finite and its temperatures are from -100 to 200 °C, and the proofs say nothing past that. If they weren't, the server would stop, or leave an advance unanswered. Tests run days of the worst weather and crowds without that happening.
+It's checked at run time that the simulation's numbers are finite and its temperatures are from -100 to 200 °C, and the proofs say nothing past that. If they weren't, the server would stop, or leave an advance unanswered. Tests run days of the worst weather and crowds without that happening. Each rewind also checks that the mark has seen no more trips than the building has.
 
 ## The source
 
