@@ -128,30 +128,33 @@ To shut a room off, set its damper to 0. Once the damper reads 0, the room asks 
 
 ## What's proved, and what's tested
 
-These are proved for any commands, and of the values that a caller reads. The numbered ones follow the rules in NOTES.md.
+These are proved whatever callers send, except where a part is said to be only tested. The numbers are those of the rules in NOTES.md.
 
-1. `fan.speed` is 0 whenever every room's damper reads 0.
-2. `freeze.temp` never reads 3 °C or less without a trip. During one, the fan is off, the outdoor damper and cooling valve are shut, and the heating valve is open. Neither time nor any request ends a trip, but a reset that names it once the sensor reads 7 °C. No two trips have the same number, until the server is restarted, though a rewind can bring back the one that was marked. Which air the sensor feels is only tested.
-3. `outdoor.free_cooling` is 1 only if a room that isn't shut off asks for cooling and `outdoor.temp` is over a degree below `return.temp`. The unit then never asks for so much outdoor air as to undershoot `supply.target`, and otherwise it asks for no more than ventilation needs. Left alone, the damper moves toward what the unit asks for.
-4. A new watch begins from its point's value, with the threshold that was asked for, and `unwatch` ends it. Each check makes a report for a caller exactly when one of its own watches, which hasn't lapsed, has moved by the threshold since its last report. The report has the point's value, the time and the next number. This takes it that the library's table lists every watcher. While paused, such a check follows each second of an advance and each set, release, reset or rewind. The other checks' timing, when a watch lapses, and sending the reports in order with the replies are only tested.
-5. A room's flow reads 0 if its damper is shut or the fan is off. At the same fan speed, opening one damper lessens the air of every other room that has any, though its reading may round to the same. How much each room gets is only tested.
-6. The room that `why` names has the greatest `ROOM.demand`, with ties settled as NOTES.md says, and sets the fan speed that the unit asks for. It names no room exactly when there's a trip, the fan is stopped or every demand is 0, and tells those apart. The reply's words are only tested.
-7. A refused request changes nothing, whichever it is. Once it's parsed, a request is refused only for a read-only point, a value out of range, a reset that's early or names another trip, a 1,001st watcher, an advance, mark or rewind while the clock runs, an advance to more than 86,400 ahead, or a rewind that has no mark or would end a trip. Only callers who have a watch count as watchers. The ranges themselves are only tested.
-8. While a room's damper is set to 0 and reads 0, its `ROOM.demand` is 0, `why` doesn't name it, and the unit plans as for a room that asks for nothing. That nothing set in it shows outside it while the fan runs is only tested.
-9. A room whose `ROOM.temp` is 5 or more below its target asks for no cooling, and one that's 5 or more above asks for no heat. That a room does ask for the cooling or heat that it needs, and settles at its target without flicking, is only tested.
-10. While paused, waiting changes no reading. What the building does in a second of an advance doesn't depend on which advance runs it, on the real time or on who is watching. That a whole trial repeats, with its reports, is only tested, against a plain model.
-11. While paused, neither waiting nor any request but an advance or a rewind moves the clock. Each step of an advance moves it on by one second, never past TIME, and never from a second that meets the `until`. An advance stops for the first reason that applies. When it counts as `busy`, and the loop that repeats the steps, are only tested.
-12. A rewind puts the clock, rooms, thermostats, equipment and overrides back exactly as they were marked, so every point reads as it did then, and the clock is still paused. That the same requests then lead to the same readings, but for a new trip's number, is only tested.
-13. A mark remembers the building, changes nothing else and brings no report. No other request changes the mark, and nor does time. What the building does in a second of an advance doesn't depend on it. That a whole trial's readings and reports don't is only tested, against the plain model.
+1. **The fan.** `fan.speed` is 0 whenever every room's damper reads 0.
+2. **Freeze trips.** `freeze.temp` never reads 3 °C or less without a trip. During one, the fan is off, the outdoor damper and cooling valve are shut, and the heating valve is open. While the server runs, a trip ends only by a reset that names it, once the sensor reads 7 °C. Each new trip gets a new number, though a rewind can bring back the trip that was marked. Which air the sensor feels is only tested.
+3. **Outdoor air.** `outdoor.free_cooling` is 1 only if a room that isn't shut off asks for cooling and `outdoor.temp` is over a degree below `return.temp`. While it's 1, the unit never asks for so much outdoor air that the mix would be colder than `supply.target`. While it's 0, the unit asks for no more than ventilation needs. Unless it's overridden or there's a trip, the damper moves toward what the unit asks for.
+4. **Watches.** A new watch begins from its point's value, with the threshold that was asked for, and `unwatch` ends it. Each time that a watch is checked, it reports to its own caller exactly when its point has moved by the threshold since its last report. The report has the point's value, the time and the next number. While paused, watches are checked after each second of an advance and each set, release, reset or rewind. It's only tested that a check reaches every watcher, when the other checks happen, how long a watch lasts, that it carries on after a rewind, and that reports are sent in order with the replies.
+5. **Sharing the air.** A room's flow reads 0 if its damper is shut or the fan is off. At the same fan speed, opening one damper lessens the air of every other room that has any, though its reading may round to the same. How much each room gets is only tested.
+6. **`why`.** The room that it names has the greatest `ROOM.demand`, with ties settled as NOTES.md says, and sets the fan speed that the unit asks for. It names no room exactly when there's a trip, the fan is stopped or every demand is 0, and tells those apart.
+7. **Refusals.** A refused request changes nothing. A well-formed request is refused only for a read-only point, a value out of range, a reset that's early or names another trip, a watch from a 1,001st watcher, an advance, mark or rewind while the clock runs, an advance to more than 86,400 ahead, or a rewind that has no mark or would end a trip. Only callers who have a watch count as watchers. The ranges themselves are only tested.
+8. **A room that's shut off.** While its damper is set to 0 and reads 0, its `ROOM.demand` is 0, `why` doesn't name it, and the unit treats it as asking for nothing.
+9. **A room that's past its target.** One that reads half a degree or more below its target asks for no cooling, and one that reads that much above asks for no heat. That a room does ask for the cooling or heat that it needs, and settles at its target without flicking, is only tested, and REVIEWS.md has a room that does flick.
+10. **Repeating a trial.** While paused, waiting changes no reading. What the building does in a second of an advance doesn't depend on which advance runs it, the real time, who is watching or the mark.
+11. **A paused clock.** Only an advance or a rewind moves it. An advance moves it a second at a time, never past TIME or a second that meets the `until`, and stops for the first reason that applies. It's only tested that an advance keeps going until then, and when it counts as `busy`.
+12. **Rewinding.** A rewind puts the clock, rooms, thermostats, equipment and overrides back exactly as they were marked, so every point reads as it did then, and the clock is still paused.
+13. **Marking.** A mark remembers the building, changes nothing else and brings no report. No other request changes the mark, and nor does time.
+
+The proofs of 10, 12 and 13 cover one request or one second. It's only tested that a whole trial repeats, on a new server or after a rewind, and that marking changes none of its readings or reports. After a rewind, a trial that trips and resets repeats only if it resets the new trip's number. With the old number the unit stays tripped, and the rooms' readings differ.
 
 Also proved:
-- An override lasts until its own point is set or released, or until a rewind. The fan, a damper or a valve moves toward it every second, unless rule 1 or 2 outranks it, and any other point shows it at once. A room at its CO₂ limit asks for all the fresh air that it can, unless it's shut off.
+- An override lasts until its own point is set or released, or until a rewind. The fan, a damper or a valve moves toward it every second, unless rule 1 or 2 outranks it, and any other point shows it at once.
+- A room at its CO₂ limit asks for all the fresh air that it can, unless it's shut off.
 - Unless it's overridden, a room's reheat valve moves toward the heat that the room asks for. So it moves toward shut in a room that's shut off, or half a degree too warm.
 - While the fan is stopped without a trip, the outdoor damper and both coils move toward shut, unless they're overridden.
 
 The rest is only tested. That includes the temperatures and stale air, the weather and the people, how fast things move, which sensor each point shows, parsing requests, the text of replies, and keeping time while the clock runs.
 
-It's checked at run time that the simulation's numbers are finite and its temperatures are from -100 to 200 °C, and the proofs say nothing past that. If they weren't, the server would stop, or leave an advance unanswered. Tests run days of the worst weather and crowds without that happening. Each rewind also checks that the mark has seen no more trips than the building has.
+Some things are checked as the server runs, and not proved: that the simulation's numbers are finite, that its temperatures are from -100 to 200 °C, and that the mark has seen no more trips than the building has. If a check failed, the server would stop, or leave that request unanswered. Tests run days of the worst weather and crowds without that happening.
 
 ## The source
 
