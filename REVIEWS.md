@@ -33,3 +33,37 @@ The rooms stay comfortable, but a watcher is flooded, and a control that acts wh
 - 1,000 watchers of every point, and a 1,001st, with their sockets open and then closed. An advance gave way after a second and a rewind took under 10 ms, in 34 MB.
 - A watch that lapses after five real minutes while paused, beside one that's renewed.
 - Up to four days of the worst weather and crowds, and README.md's three examples as written.
+
+## 2027-01-06, a second review, at a655e14
+
+One more bug. The code is as the first review saw it, so its findings stand. Each input begins on a new server with `--speed 0`.
+
+### Bug: one coil fights an override of the other
+
+    set outdoor.temp 0
+    advance 30000
+    set cooling.valve 50
+    advance 30300
+    read heating.valve mixed.temp
+
+- **The right answer** is a heating valve that opens only as far as the mixed air needs. NOTES.md says that "the unit heats or cools by the mixed air's temperature, so one coil doesn't fight an override of the other". Without the override, `heating.valve` is 0 and `mixed.temp` is 194.
+- **The program** gives `heating.valve=100 mixed.temp=193`. Tried at noon, it also goes to 100 with `outdoor.temp` at -50, 0 and 50, but stays shut from 100 up.
+- It happens the other way round in the usual weather. Send `advance 43200`, `set heating.valve 100` and `advance 43500`. `cooling.valve` is 59, where it's 26 without the override, though `mixed.temp` is 183 and `supply.target` is 155 in both. `supply.temp` is 156 in both too, so the cooling coil has undone all of the heat.
+
+So someone who forces a valve open to try a control may see no change in the supply air or the rooms.
+
+### For the owner to decide
+
+1. **Should rooms that are shut off be able to trip the unit?** Set `outdoor.temp` to -200 and every room's damper but `server`'s to 0, and `advance 115200`. `return.temp` is 220. Now `set fan.speed 0`. At 115303 the unit trips, with `return.temp` at 17, though the outdoor damper is shut and the only open room reads 219. With no room shut off, the fan can stop for two hours without a trip. NOTES.md does say that a stopped fan's return air mixes all five rooms, but not that this can start a trip.
+2. **Should a caller that restarts inherit the old one's watches?** Send `watch meeting.co2 1000` and `watch meeting.people 1`, and close the socket. After another caller's `advance 39000`, a new socket on the same port sends `watch meeting.co2 10`. It's told `meeting.co2=500 number=1 at=28800` while the point reads 790, though a report then puts that right. It also gets reports of `meeting.people`, which it never watched. That follows from README.md, but no request lists or clears a caller's watches.
+3. **Should README.md still say "advance in shorter steps" when reports are lost?** Very short steps lose more for a second caller that reads afterward. One that watched `clock.seconds` got all 1,000 reports of `advance 29800`, but only 256 when that was done a second at a time. README.md says that a socket holds about 2,000.
+
+### Tried, with nothing wrong
+
+- 400 whole days of everyday weather, targets, crowds and shut-off rooms, read every 20 seconds. None tripped, showed wide hunting, or heated to any extent during free cooling.
+- A fan that's off all night in frost and then started, a sudden frost in the afternoon, a reheat valve held shut, and a crowded room in winter.
+- Changing every target at noon. A room that was a degree or more from its target asked for nothing for up to ten minutes, as NOTES.md allows.
+- A simulated year, and 120,000 callers that each watched and unwatched. Each stayed under 3 MB.
+- With 1,000 watchers: keeping time at top speed, six advances at once, a 40-second stall in an advance, and SIGTERM in one.
+- Pausing and starting the clock 300 times, a second server on the same port, bad flags, two requests in one datagram, and replies of over 4,096 bytes.
+- README.md's `advance` helper under a flood of reports. It lost some, as the first review found, but got its reply in all 20 runs.
