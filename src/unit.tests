@@ -630,6 +630,76 @@ test "a room half a degree warm that needs under a percent of heat doesn't flick
   expect starts <= 1
 }
 
+// ## Holding steady
+
+fn Unit.run_until(edit self, time: Int) { @run(time - @seconds) }
+
+fn is_meant_to_be_steady(point: Point) -> Bool {
+  point is :unit(:fan_speed | :outdoor_damper | :heating_valve | :cooling_valve | :free_cooling)
+    or point is :room(_, :demand | :damper | :reheat)
+}
+
+// A point turns when it moves the opposite way to its last move. `turns` has the times.
+data Track { point: Point, value: Int, way: Int = 0, turns: List<Int> = [] }
+
+// Reads the points every second, and stops at the 21st turn that one makes in ten minutes.
+fn Unit.expect_steady_until(edit self, time: Int) {
+  var tracks =
+    points.all.filter(is_meant_to_be_steady).map(point => Track { point, value: @value(point) })
+  while @seconds < time {
+    @run(1)
+    for edit track in tracks {
+      value = @value(track.point)
+      way = (value - track.value).sign()
+      if way == 0 { continue }
+      if way == -track.way { track.turns.push(@seconds) }
+      track.value = value
+      track.way = way
+      if track.turns.size > 20 and track.turns[track.turns.size - 21] >= @seconds - 600 {
+        panic("{track.point.label()} turned 21 times in the ten minutes to {@seconds}")
+      }
+    }
+  }
+}
+
+fn steady_with(settings: [(Str, Int)], from: Int, to: Int) -> Unit {
+  var unit = unit_with(settings)
+  unit.run_until(from)
+  unit.expect_steady_until(to)
+  unit
+}
+
+test "left alone, the unit holds steady through a day of any season" {
+  _ = steady_with([("outdoor.mean", each(-50, 50, 140, 240))], from: 32_400, to: 115_200)
+}
+
+test "free cooling holds steady when it takes about as much air as ventilation" {
+  _ = steady_with(
+    [("outdoor.temp", 50), ("lobby.target", 240), ("office.people", 2)],
+    from: 48_600,
+    to: 49_200,
+  )
+}
+
+test "the unit holds steady in a frost, with the rooms at different targets" {
+  _ = steady_with(
+    [("outdoor.temp", -82), ("lobby.target", 221), ("meeting.target", 214), ("server.target", 191)],
+    from: 32_400,
+    to: 50_400,
+  )
+}
+
+test "a room at its target doesn't flick between asking and not" {
+  unit = steady_with([("outdoor.temp", 210), ("meeting.target", 180)], from: 39_000, to: 39_600)
+  expect 217 <= unit.get("server.temp") <= 223
+
+  _ = steady_with(
+    [("outdoor.mean", -60), ("lobby.target", 240), ("corner.people", 2)],
+    from: 53_400,
+    to: 57_000,
+  )
+}
+
 // ## What the other points show
 
 test "the return air is the rooms' air, by how much of it each one gets" {
