@@ -700,6 +700,48 @@ test "a room at its target doesn't flick between asking and not" {
   )
 }
 
+type Weather = Int where -400 <= it <= 500
+type Target = Int where 160 <= it <= 280
+type People = Int where 0 <= it <= 50
+type Co2Limit = Int where 750 <= it <= 2000
+type Chill = Int where 0 <= it <= 70
+type Hour = Int where 0 <= it <= 23
+
+// Outdoor air that's only a little cooler than the rooms moves the damper the most.
+type Outdoors = mean(Weather) | held(Weather) | below_return(Chill)
+
+data RoomSettings { target: Target?, people: People?, co2_limit: Co2Limit? }
+
+// All that a caller can set without overriding any equipment.
+data Conditions { outdoors: Outdoors, rooms: PerRoom<RoomSettings> }
+
+fn Unit.set_conditions(edit self, conditions: Conditions) {
+  @overrides = Overrides.new()
+  match conditions.outdoors {
+    :mean(mean) => @set("outdoor.mean", mean)
+    :held(temp) => @set("outdoor.temp", temp)
+    :below_return(chill) => @set("outdoor.temp", @get("return.temp") - chill)
+  }
+
+  for at, room in Room.all {
+    settings = conditions.rooms[at]
+    if settings.target is some(target) { @set("{room.name}.target", target) }
+    if settings.people is some(people) { @set("{room.name}.people", people) }
+    if settings.co2_limit is some(limit) { @set("{room.name}.co2_limit", limit) }
+  }
+}
+
+test "the unit holds steady after any change of weather, targets, people and limits" (
+  start: Hour,
+  changes: [Conditions; 2],
+) {
+  var unit = Unit { usual_speed: 1, seconds: start * 3600 }
+  for conditions in changes {
+    unit.set_conditions(conditions)
+    unit.expect_steady_until(unit.seconds + 3600)
+  }
+}
+
 // ## What the other points show
 
 test "the return air is the rooms' air, by how much of it each one gets" {
