@@ -46,12 +46,12 @@ Start a new server paused, with `tmp/main --port 4780 --speed 0`, and this gives
     ask watch freeze.temp 50                    # ok freeze.temp=220 number=1 at=28800
     ask set outdoor.damper 100                  # ok
     ask set outdoor.temp -250                   # ok
-    advance 30000 until freeze.trip above 0     # report freeze.temp=169 number=2 at=28840
-                                                # report freeze.temp=118 number=3 at=28869
-                                                # report freeze.temp=68 number=4 at=28903
-                                                # ok clock.seconds=28935 stop=until
+    advance 30000 until freeze.trip above 0     # report freeze.temp=170 number=2 at=28840
+                                                # report freeze.temp=120 number=3 at=28869
+                                                # report freeze.temp=69 number=4 at=28906
+                                                # ok clock.seconds=28940 stop=until
     ask unwatch freeze.temp                     # ok
-    advance 30000 until freeze.temp above 69    # ok clock.seconds=28938 stop=until
+    advance 30000 until freeze.temp above 69    # ok clock.seconds=28943 stop=until
     ask reset 1                                 # ok
     advance 36000                               # ok clock.seconds=36000 stop=time
     ask read freeze.trip                        # ok freeze.trip=2
@@ -68,7 +68,7 @@ To compare two settings from the same morning, mark it and rewind. On a new paus
     ask rewind                           # ok clock.seconds=32400
     ask set meeting.people 8             # ok
     advance 33300                        # ok clock.seconds=33300 stop=time
-    ask read meeting.co2 meeting.temp    # ok meeting.co2=754 meeting.temp=225
+    ask read meeting.co2 meeting.temp    # ok meeting.co2=752 meeting.temp=225
 
 ## Requests
 

@@ -187,7 +187,7 @@ test "why names the room that asks the most, and what for" {
   (request, reply) = each(
     ("set office.target 160", "ok room=office reason=cooling demand=100\n"),
     ("set corner.target 280", "ok room=corner reason=heating demand=89\n"),
-    ("set meeting.people 25", "ok room=meeting reason=fresh_air demand=78\n"),
+    ("set meeting.people 25", "ok room=meeting reason=fresh_air demand=77\n"),
     ("set fan.speed 0", "ok room=none reason=fan_stopped\n"),
   )
 
@@ -487,29 +487,29 @@ fn let_in_freezing_air() {
 }
 
 const fall_to_the_trip: List<Text> = [
-  "report freeze.temp=169 number=2 at=28840",
-  "report freeze.temp=118 number=3 at=28869",
-  "report freeze.temp=68 number=4 at=28903",
+  "report freeze.temp=170 number=2 at=28840",
+  "report freeze.temp=120 number=3 at=28869",
+  "report freeze.temp=69 number=4 at=28906",
 ]
 
 test "an advance shows the fall that trips the unit, and a trip stops it only if it's asked to" {
   with_server(0, () => {
     let_in_freezing_air()
     (request, reply) =
-      ("advance 30000 until freeze.trip above 0", "ok clock.seconds=28935 stop=until")
+      ("advance 30000 until freeze.trip above 0", "ok clock.seconds=28940 stop=until")
     expect exchange("ann", request) == fall_to_the_trip + [reply]
     expect exchange("ann", request) == [reply]
 
     expect ask("reset 1").starts_with("error still_cold ")
     expect exchange("ann", "advance 30000 until freeze.temp above 69").last()
-      == "ok clock.seconds=28938 stop=until"
+      == "ok clock.seconds=28943 stop=until"
     expect ask("reset 1") == "ok\n"
     expect exchange("ann", "advance 36000").last() == "ok clock.seconds=36000 stop=time"
     expect value_of("freeze.trip") == 2
   })
 }
 
-test "135 advances of a second each give the same reports and readings as one" {
+test "140 advances of a second each give the same reports and readings as one" {
   with_server(0, () => {
     let_in_freezing_air()
     _ = exchange("ann", "advance 30000 until freeze.trip above 0")
@@ -519,7 +519,7 @@ test "135 advances of a second each give the same reports and readings as one" {
     scenarios.start(["--port", "8090", "--speed", "0"])
     let_in_freezing_air()
     var reports = List<Text>()
-    for time in 28_801..=28_935 {
+    for time in 28_801..=28_940 {
       var lines = exchange("ann", "advance {time}")
       expect lines.pop() == "ok clock.seconds={time} stop=time"
       reports.append(lines)
@@ -539,8 +539,8 @@ test "a mark gives the time, and changes no reading or report" {
     expect drain("ann").is_empty() and ask("read") == readings
 
     expect exchange("ann", "advance 30000 until freeze.trip above 0")
-      == fall_to_the_trip + ["ok clock.seconds=28935 stop=until"]
-    expect ask("mark") == "ok clock.seconds=28935\n"
+      == fall_to_the_trip + ["ok clock.seconds=28940 stop=until"]
+    expect ask("mark") == "ok clock.seconds=28940\n"
   })
 }
 
@@ -572,7 +572,7 @@ test "two settings can be compared from the same morning, and the first repeats"
     expect ask("mark") == "ok clock.seconds=32400\n"
     at_mark = ask("read")
     var endings = List<Text>()
-    for (people, co2, temp) in [(20, 918, 229), (8, 754, 225), (20, 918, 229)] {
+    for (people, co2, temp) in [(20, 918, 229), (8, 752, 225), (20, 918, 229)] {
       expect ask("set meeting.people {people}") == "ok\n"
       advance_to(33_300)
       expect ask("read meeting.co2 meeting.temp") == "ok meeting.co2={co2} meeting.temp={temp}\n"
@@ -659,8 +659,8 @@ test "a rewind ends no trip, and a late copy of a reset from before it clears no
     expect ask("mark") == "ok clock.seconds=28800\n"
     at_mark = ask("read")
     for trip in 1..=2 {
-      expect ask("advance 30000 until freeze.trip above 0") == "ok clock.seconds=28935 stop=until\n"
-      advance_to(28_938)
+      expect ask("advance 30000 until freeze.trip above 0") == "ok clock.seconds=28940 stop=until\n"
+      advance_to(28_943)
       tripped = ask("read")
       expect ask("rewind").starts_with("error cannot_rewind ")
       expect ask("reset {trip - 1}").starts_with("error wrong_trip ")

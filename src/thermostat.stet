@@ -9,9 +9,10 @@ const co2_band = 300.0       // ppm below the limit, where a room starts to ask 
 // This many degrees from its target, a room's reading rounds to half a degree.
 const fade_band = 0.45
 
-// A room that has stopped asking has to come a little nearer before it starts again, or one that
-// needs less than a percent would flick between 0 and 1.
-const resting_fade_band = 0.44
+// A demand stays put within a band this many percent wide, or a room that needs something between
+// two whole numbers would flick between them. A tenth of a degree is worth 3, so a new target is
+// still answered at once.
+const slack = 2.0
 
 // Seconds for the integral to lose two thirds of what the fade holds back. If it went at once, a
 // room that still needs most of it would overshoot.
@@ -35,7 +36,7 @@ pub fn Demand.of(self, need: Need) -> Percent {
 
 // A proportional-integral loop, whose output runs from -100 for full heating to 100 for full
 // cooling.
-pub type Thermostat { integral: F64 = 0.0, is_resting: Bool = false }
+pub type Thermostat { integral: F64 = 0.0, asked: Demand = Demand {} }
 
 pub fn Thermostat.new() -> Thermostat { Thermostat {} }
 
@@ -52,9 +53,15 @@ pub fn Thermostat.demand(self, air: Air, targets: Targets) -> Demand {
   }
 
   error = degrees_above_target(air, targets)
-  output = @faded(gain * error + @integral, error)
+  output = gain * error + @integral
   staleness = 100.0 * (1.0 - (F64(targets.co2_limit) - air.co2) / co2_band)
-  Demand { cooling: saturate(output), heating: saturate(-output), fresh_air: saturate(staleness) }
+
+  // The slack never takes a demand past the fade, nor keeps a stale room short of fresh air.
+  Demand {
+    cooling: hold(@asked.cooling, most: faded(output + slack / 2.0, error)),
+    heating: hold(@asked.heating, most: -faded(output - slack / 2.0, error)),
+    fresh_air: hold(@asked.fresh_air, most: staleness + slack),
+  }
 }
 
 // Moves on by one second. The integral stands still while the output is at its limit, or a room
@@ -63,10 +70,9 @@ pub fn Thermostat.demand(self, air: Air, targets: Targets) -> Demand {
 pub fn Thermostat.step(edit self, air: Air, targets: Targets) {
   error = degrees_above_target(air, targets)
   output = gain * error + @integral
-  asked = @faded(output, error)
   if output.abs() < 100.0 { @integral += gain * error / integral_time }
-  @integral -= (output - asked) / unwind_time
-  @is_resting = saturate(asked.abs()) == 0
+  @integral -= (output - faded(output, error)) / unwind_time
+  @asked = @demand(air, targets)
 }
 
 fn degrees_above_target(air: Air, targets: Targets) -> F64 {
@@ -95,14 +101,18 @@ fn degrees_above_target(air: Air, targets: Targets) -> F64 {
 
 // The most cooling that a room may ask for falls from all of it at its target to none at
 // `fade_band` below, and so does heating above. A sudden cutoff would make it flick on and off.
-fn Thermostat.faded(self, output: F64, error: F64) -> F64 {
+fn faded(output: F64, error: F64) -> F64 {
   claim if error <= -0.449 { not (result >= 0.4) }
   claim if error >= 0.449 { not (result <= -0.4) }
 
-  band = if @is_resting { resting_fade_band } else { fade_band }
-  most_cooling = max(100.0 * (1.0 + error / band), 0.0)
-  most_heating = max(100.0 * (1.0 - error / band), 0.0)
+  most_cooling = max(100.0 * (1.0 + error / fade_band), 0.0)
+  most_heating = max(100.0 * (1.0 - error / fade_band), 0.0)
   min(max(output, -most_heating), most_cooling)
+}
+
+// Moves a demand no further than it takes to be from `most - slack` to `most`.
+fn hold(asked: Percent, most: F64) -> Percent {
+  min(max(asked, saturate(most - slack)), saturate(most))
 }
 
 fn saturate(output: F64) -> Percent {
@@ -113,13 +123,26 @@ fn saturate(output: F64) -> Percent {
 }
 
 expect Thermostat.new().demand(Air { temperature: 23.0, co2: 700.0 }, Targets {})
-  == Demand { cooling: 30 }
+  == Demand { cooling: 29 }
 
 expect Thermostat.new().demand(Air { temperature: 12.0, co2: 850.0 }, Targets {})
   == Demand { heating: 100, fresh_air: 50 }
 
 test "cooling fades out below the target, and heating above it" {
   (error, cooling) = each((2.0, 80.0), (0.0, 80.0), (-0.225, 50.0), (-0.45, 0.0), (-2.0, 0.0))
-  expect Thermostat.new().faded(80.0, error) == cooling
-  expect Thermostat.new().faded(-80.0, -error) == -cooling
+  expect faded(80.0, error) == cooling
+  expect faded(-80.0, -error) == -cooling
+}
+
+test "a demand stays put while it's near what the room needs" {
+  (before, after) = each((0, 29), (29, 29), (30, 30), (31, 31), (100, 31))
+  (cooled, heated) = (Demand { cooling: before }, Demand { heating: before })
+  expect Thermostat { asked: cooled }.demand(Air { temperature: 23.0, co2: 500.0 }, Targets {})
+    == Demand { cooling: after }
+  expect Thermostat { asked: heated }.demand(Air { temperature: 21.0, co2: 500.0 }, Targets {})
+    == Demand { heating: after }
+
+  aired = Demand { fresh_air: before }
+  expect Thermostat { asked: aired }.demand(Air { temperature: 22.0, co2: 787.0 }, Targets {})
+    == Demand { fresh_air: after }
 }

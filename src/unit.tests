@@ -700,6 +700,17 @@ test "a room at its target doesn't flick between asking and not" {
   )
 }
 
+test "a room answers a new target at once, even one that's a tenth of a degree away" {
+  (outdoor, shift, need) = each((300, -1, Need.cooling), (-200, 1, Need.heating))
+  var unit = at_noon_with(outdoor, target: 220)
+  for _ in 0..3600 {
+    unit.run(1)
+    var changed = copy unit
+    changed.set("corner.target", 220 + shift)
+    expect changed.demand(:corner).of(need) > unit.demand(:corner).of(need)
+  }
+}
+
 type Weather = Int where -400 <= it <= 500
 type Target = Int where 160 <= it <= 280
 type People = Int where 0 <= it <= 50
