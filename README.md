@@ -64,11 +64,11 @@ To compare two settings from the same morning, mark it and rewind. On a new paus
     ask mark                             # ok clock.seconds=32400
     ask set meeting.people 20            # ok
     advance 33300                        # ok clock.seconds=33300 stop=time
-    ask read meeting.co2 meeting.temp    # ok meeting.co2=918 meeting.temp=229
+    ask read meeting.co2 meeting.temp    # ok meeting.co2=917 meeting.temp=229
     ask rewind                           # ok clock.seconds=32400
     ask set meeting.people 8             # ok
     advance 33300                        # ok clock.seconds=33300 stop=time
-    ask read meeting.co2 meeting.temp    # ok meeting.co2=752 meeting.temp=225
+    ask read meeting.co2 meeting.temp    # ok meeting.co2=753 meeting.temp=225
 
 ## Requests
 

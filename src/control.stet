@@ -5,7 +5,7 @@
 // air that's cold enough for the hottest room is reheated for the others.
 import ./building { PerRoom, Room }
 import ./equipment { Positions }
-import ./intake
+import ./intake { Course, Situation }
 import ./measures { Percent, Temperature }
 import ./thermostat { Demand, Need }
 
@@ -24,6 +24,7 @@ pub data Readings {
   mixed: Temperature,
   supply: Temperature,
   positions: Positions,
+  course: Course,
   demands: PerRoom<Demand>,
 }
 
@@ -33,7 +34,8 @@ pub data Driver { room: Room, need: Need, level: Percent }
 pub data Plan {
   positions: Positions,
   supply_target: Temperature,
-  is_free_cooling: Bool = false,  // whether it takes in more outdoor air than ventilation needs
+  // whether cooling calls for more outdoor air than ventilation needs
+  is_free_cooling: Bool = false,
 }
 
 // The temperature of air that has `share` percent from outdoors, times 100.
@@ -55,10 +57,11 @@ pub fn plan(readings: Readings) -> Plan {
     10 * result.positions.outdoor_damper <= 100 + 9 * demand.fresh_air
   }
 
-  // Outdoor air that's three degrees cooler isn't passed over: any more would be too much.
+  // Outdoor air that's three degrees cooler isn't passed over: any more would be too much. Only
+  // a damper that was closing may stop one percent short of that.
   claim if readings.positions.fan > 0 and readings.outdoor <= readings.returning - 30 {
-    result.positions.outdoor_damper == 100
-      or mix(readings, result.positions.outdoor_damper + 1) < 100 * result.supply_target
+    more = result.positions.outdoor_damper + if readings.course.is_closing { 2 } else { 1 }
+    more > 100 or mix(readings, more) < 100 * result.supply_target
   }
 
   // The unit never mixes in so much cold air as to fall below 7 °C.
@@ -88,9 +91,9 @@ pub fn plan(readings: Readings) -> Plan {
   // The fan's speed is set by the room that's named as driving the unit, and by no other.
   claim result.positions.fan == 30 + 70 * (driver(readings.demands)?.level else 0) / 100
 
-  Readings { outdoor, returning, mixed, supply, positions: now, demands } = readings
+  Readings { outdoor, returning, mixed, supply, positions: now, course, demands } = readings
   cooling = greatest(demands, demand => demand.cooling)
-  supply_target = supply_target_for(cooling, returning)
+  usual_target = supply_target_for(cooling, returning)
   var positions = Positions {
     fan: measures.scale(driver(demands)?.level else 0, from: least_fan),
     room_dampers: building.per_room(
@@ -100,12 +103,13 @@ pub fn plan(readings: Readings) -> Plan {
   }
 
   // With no air moving, the intake and both coils stay shut.
-  if now.fan == 0 { return Plan { positions, supply_target } }
+  if now.fan == 0 { return Plan { positions, supply_target: usual_target } }
 
   fresh_air = greatest(demands, demand => demand.fresh_air)
-  for_ventilation = intake.for_ventilation(fresh_air, outdoor, returning)
-  for_cooling = intake.for_cooling(supply_target, outdoor, returning)
-  positions.outdoor_damper = max(for_ventilation, for_cooling)
+  situation = Situation { outdoor, returning, fresh_air, damper: now.outdoor_damper, course }
+  supply_target = if cooling > 0 { steadiest_near(usual_target, situation) } else { usual_target }
+  choice = intake.choose(situation, supply_target)
+  positions.outdoor_damper = choice.damper
 
   if mixed < supply_target - supply_tolerance {
     positions.heating_valve = trim(now.heating_valve, shortfall: supply_target - supply)
@@ -113,7 +117,7 @@ pub fn plan(readings: Readings) -> Plan {
     positions.cooling_valve = trim(now.cooling_valve, shortfall: supply - supply_target)
   }
 
-  Plan { positions, supply_target, is_free_cooling: for_cooling > for_ventilation }
+  Plan { positions, supply_target, is_free_cooling: choice.is_free_cooling }
 }
 
 // The need that a room asks the most for, with a tie going to cooling, and then to heating.
@@ -163,6 +167,18 @@ fn greatest(demands: PerRoom<Demand>, part: fn(Demand) -> Percent) -> Percent {
 fn supply_target_for(cooling: Percent, returning: Temperature) -> Temperature {
   neutral = max(returning, coldest_neutral_supply)
   neutral - (neutral - coldest_supply) * cooling / 100
+}
+
+// The supply target gives way by a tenth of a degree, if that keeps the intake on its course.
+fn steadiest_near(usual: Temperature, situation: Situation) -> Temperature {
+  claim usual - 1 <= result <= usual + 1
+
+  for target in [usual, usual + 1, usual - 1] {
+    choice = intake.choose(situation, target)
+    if situation.course.is_kept_by(choice, situation.damper) { return target }
+  }
+
+  usual
 }
 
 // Nudges a coil's valve, given how much more the coil has to do.

@@ -406,7 +406,7 @@ test "an advance runs the building to a time, and a repeat goes no further" {
       expect ask("advance {time}") == "ok clock.seconds=33300 stop=time\n"
     }
 
-    expect ask("read meeting.co2 meeting.temp") == "ok meeting.co2=918 meeting.temp=229\n"
+    expect ask("read meeting.co2 meeting.temp") == "ok meeting.co2=917 meeting.temp=229\n"
     expect ask("why") == "ok room=meeting reason=fresh_air demand=73\n"
   })
 }
@@ -572,7 +572,7 @@ test "two settings can be compared from the same morning, and the first repeats"
     expect ask("mark") == "ok clock.seconds=32400\n"
     at_mark = ask("read")
     var endings = List<Text>()
-    for (people, co2, temp) in [(20, 918, 229), (8, 752, 225), (20, 918, 229)] {
+    for (people, co2, temp) in [(20, 917, 229), (8, 753, 225), (20, 917, 229)] {
       expect ask("set meeting.people {people}") == "ok\n"
       advance_to(33_300)
       expect ask("read meeting.co2 meeting.temp") == "ok meeting.co2={co2} meeting.temp={temp}\n"

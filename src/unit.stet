@@ -6,6 +6,7 @@ import ./building { PerRoom, Room }
 import ./control { Driver, Plan, Readings }
 import ./ducts { Airflow }
 import ./equipment { Equipment, Positions }
+import ./intake { Course }
 import ./measures { Percent, Temperature, thermometer, whole }
 import ./overrides { Overrides }
 import ./pace { Speed }
@@ -26,6 +27,7 @@ pub type Unit {
   usual_speed: Speed,
   seconds: Int = 8 * seconds_per_hour,  // since the first day's midnight
   equipment: Equipment = Equipment.new(),
+  course: Course = Course {},
   spaces: PerRoom<Space> = [Space {}; building.room_count],
   thermostats: PerRoom<Thermostat> = [Thermostat.new(); building.room_count],
   freeze_sensor: F64 = 22.0,  // °C, between the heating coil and the cooling coil
@@ -87,7 +89,9 @@ fn Unit.step(edit self) {
     }
   }
 
-  @equipment.move_toward(@with_overrides(@plan().positions))
+  (plan, damper) = (@plan(), @equipment.positions.outdoor_damper)
+  @equipment.move_toward(@with_overrides(plan.positions))
+  @course = @course.after(damper, @equipment.positions.outdoor_damper, plan.is_free_cooling)
   @move_air()
   spec moved = @equipment
   for at, room in Room.all {
@@ -200,6 +204,7 @@ fn Unit.readings(self) -> Readings {
     mixed: thermometer(stages.mixed.temperature),
     supply: thermometer(stages.supply.temperature),
     positions: @equipment.positions,
+    course: @course,
     demands: building.per_room(room => @demand(room)),
   }
 }

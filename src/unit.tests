@@ -700,6 +700,33 @@ test "a room at its target doesn't flick between asking and not" {
   )
 }
 
+fn Unit.set_rooms(edit self, point: Str, values: PerRoom<Int>) {
+  for at, room in Room.all { @set("{room.name}.{point}", values[at]) }
+}
+
+test "the outdoor damper holds steady while the return air and the call for cooling both rise" {
+  var unit = unit_with([("outdoor.temp", 204), ("lobby.people", 1), ("office.people", 3)])
+  unit.set("meeting.people", 3)
+  unit.set_rooms("target", [220, 279, 268, 247, 253])
+  unit.expect_steady_until(32_400)
+}
+
+test "the outdoor damper holds steady while free cooling is being phased in" {
+  _ = steady_with(
+    [("outdoor.temp", 197), ("lobby.people", 8), ("corner.target", 241), ("server.target", 224)],
+    from: 28_800,
+    to: 34_200,
+  )
+}
+
+test "the outdoor damper holds steady while ventilation gives way to a frost" {
+  _ = steady_with(
+    [("outdoor.temp", -386), ("lobby.people", 31), ("office.people", 44), ("server.people", 45)],
+    from: 28_800,
+    to: 34_200,
+  )
+}
+
 test "a room answers a new target at once, even one that's a tenth of a degree away" {
   (outdoor, shift, need) = each((300, -1, Need.cooling), (-200, 1, Need.heating))
   var unit = at_noon_with(outdoor, target: 220)

@@ -36,6 +36,7 @@ pub spec fn Unit.is_back_at(self, marked: Unit) -> Bool {
     and @seconds == marked.seconds
     and @equipment.positions == marked.equipment.positions
     and @equipment.trip == marked.equipment.trip
+    and @course == marked.course
     and identical(@spaces, marked.spaces)
     and identical(@thermostats, marked.thermostats)
     and identical(@freeze_sensor, marked.freeze_sensor)
