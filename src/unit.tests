@@ -639,11 +639,11 @@ fn is_meant_to_be_steady(point: Point) -> Bool {
     or point is :room(_, :demand | :damper | :reheat)
 }
 
-// A point turns when it moves the opposite way to its last move. `turns` has the times.
+// A point turns when it moves the opposite way to its last move. `turns` has the recent times.
 data Track { point: Point, value: Int, way: Int = 0, turns: List<Int> = [] }
 
-// Reads the points every second, and stops at the 21st turn that one makes in ten minutes.
-fn Unit.expect_steady_until(edit self, time: Int) {
+// Reads the points every second, and names the first to turn over 20 times in ten minutes.
+fn Unit.first_flick_before(edit self, time: Int) -> Text? {
   var tracks =
     points.all.filter(is_meant_to_be_steady).map(point => Track { point, value: @value(point) })
   while @seconds < time {
@@ -655,11 +655,17 @@ fn Unit.expect_steady_until(edit self, time: Int) {
       if way == -track.way { track.turns.push(@seconds) }
       track.value = value
       track.way = way
-      if track.turns.size > 20 and track.turns[track.turns.size - 21] >= @seconds - 600 {
-        panic("{track.point.label()} turned 21 times in the ten minutes to {@seconds}")
-      }
+      track.turns.retain(at => at >= @seconds - 600)
+      if track.turns.size > 20 { return "{track.point.label()} at {@seconds}" }
     }
   }
+
+  none
+}
+
+fn Unit.expect_steady_until(edit self, time: Int) {
+  flick = @first_flick_before(time)
+  expect flick is none
 }
 
 fn steady_with(settings: [(Str, Int)], from: Int, to: Int) -> Unit {
