@@ -19,6 +19,8 @@ fn Unit.get_each(self, point: Str) -> List<Int> {
 
 fn Unit.run_minutes(edit self, minutes: Int) { @run(60 * minutes) }
 
+fn Unit.run_until(edit self, time: Int) { @run(time - @seconds) }
+
 fn unit_with(settings: [(Str, Int)]) -> Unit {
   var unit = Unit.new()
   for (label, value) in settings { unit.set(label, value) }
@@ -402,6 +404,27 @@ test "one coil doesn't fight an override of the other" {
   expect (unit.get("supply.temp") - unit.get("supply.target")).abs() > 20
 }
 
+test "the heating coil doesn't make up for a cooling valve that's forced open" {
+  var unit = unit_with([("outdoor.temp", 0)])
+  unit.run_until(30_000)
+  unit.set("cooling.valve", 50)
+  unit.run_until(30_300)
+  expect 5 <= unit.get("heating.valve") <= 35 and unit.get("supply.temp") < 160
+}
+
+test "the cooling coil doesn't make up for a heating valve that's forced open" {
+  var unit = Unit.new()
+  unit.run_until(43_200)
+  unit.set("heating.valve", 100)
+  unit.run_until(43_500)
+  expect 20 <= unit.get("cooling.valve") <= 40 and unit.get("supply.temp") > 185
+
+  unit.release("heating.valve")
+  unit.run_until(44_100)
+  expect unit.get("heating.valve") == 0
+  expect (unit.get("supply.temp") - unit.get("supply.target")).abs() <= 10
+}
+
 test "outdoor air is chosen once it shows over a degree cooler than the return air" {
   var unit = after_cooling_with(170)
   unit.set("outdoor.temp", unit.get("return.temp") - 10)
@@ -631,8 +654,6 @@ test "a room half a degree warm that needs under a percent of heat doesn't flick
 }
 
 // ## Holding steady
-
-fn Unit.run_until(edit self, time: Int) { @run(time - @seconds) }
 
 fn is_meant_to_be_steady(point: Point) -> Bool {
   point is :unit(:fan_speed | :outdoor_damper | :heating_valve | :cooling_valve | :free_cooling)
