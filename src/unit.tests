@@ -807,6 +807,35 @@ test "the unit holds steady after any change of weather, targets, people and lim
   }
 }
 
+// ## Overriding a coil
+
+// What supply.temp would read if this valve were shut.
+fn Unit.supply_without(self, valve: Str) -> Int {
+  var positions = @equipment.positions
+  if valve == "heating.valve" { positions.heating_valve = 0 } else { positions.cooling_valve = 0 }
+  rooms = building.per_room(room => @spaces[Int(room)].air)
+  thermometer(air.through_unit(rooms, @outdoor_air(), positions, @airflow()).supply.temperature)
+}
+
+test "a coil that's left alone opens only as far as the mixed air needs, wherever the other is" (
+  conditions: Conditions,
+  opening: Percent,
+) {
+  (forced, free, way) =
+    each(("heating.valve", "cooling.valve", -1), ("cooling.valve", "heating.valve", 1))
+  var unit = Unit.new()
+  unit.set_conditions(conditions)
+  unit.set(forced, opening)
+  for _ in 0..600 {
+    before = unit.get(free)
+    overshoot = way * (unit.supply_without(forced) - unit.get("supply.target"))
+    unit.run(1)
+    if unit.trip() is not none { return }
+    if overshoot >= 0 { expect unit.get(free) <= before }
+    if overshoot > 4 { expect unit.get(free) == max(before - 1, 0) }
+  }
+}
+
 // ## What the other points show
 
 test "the return air is the rooms' air, by how much of it each one gets" {

@@ -130,6 +130,33 @@ pub proof fn the_points_show_the_plan(unit: Unit) {
   }
 }
 
+// ## The coils
+
+// All is the same in both, but for how far the two coils' valves are open.
+spec fn Unit.differs_only_in_coils(self, other: Unit) -> Bool {
+  (ours, theirs) = (@equipment.positions, other.equipment.positions)
+  identical(@overrides, other.overrides)
+    and @seconds == other.seconds
+    and ours.fan == theirs.fan
+    and ours.outdoor_damper == theirs.outdoor_damper
+    and ours.room_dampers == theirs.room_dampers
+    and @course == other.course
+    and identical(@spaces, other.spaces)
+    and identical(@thermostats, other.thermostats)
+}
+
+// Wherever one valve is, the unit sends the other to the same place as if it were shut.
+pub proof fn neither_coil_answers_the_other(unit: Unit, other: Unit) {
+  require unit.differs_only_in_coils(other)
+  claim if unit.shows(:heating_valve) == other.shows(:heating_valve) {
+    unit.plan().positions.heating_valve == other.plan().positions.heating_valve
+  }
+
+  claim if unit.shows(:cooling_valve) == other.shows(:cooling_valve) {
+    unit.plan().positions.cooling_valve == other.plan().positions.cooling_valve
+  }
+}
+
 // ## The driving room
 
 // Whether this is the answer to `why` that the points bear out.
