@@ -30,7 +30,13 @@ pub fn Coil.pass(self, air: Air, valve: Percent, flow: F64) -> Air {
 }
 
 // The air at each stage of the unit, in order.
-pub data Stages { returning: Air, mixed: Air, heated: Air, supply: Air }
+pub data Stages {
+  returning: Air,
+  mixed: Air,
+  heated: Air,
+  supply: Air,
+  cooled_only: Air,  // what the supply would be if the heating coil were shut
+}
 
 pub fn through_unit(
   rooms: PerRoom<Air>,
@@ -50,6 +56,7 @@ pub fn through_unit(
     mixed,
     heated,
     supply: cooling_coil.pass(heated, positions.cooling_valve, flow),
+    cooled_only: cooling_coil.pass(mixed, positions.cooling_valve, flow),
   }
 }
 

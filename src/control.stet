@@ -22,7 +22,8 @@ pub data Readings {
   outdoor: Temperature,
   returning: Temperature,
   mixed: Temperature,
-  supply: Temperature,
+  heated_only: Temperature,  // the mixed air, after the heating coil alone
+  cooled_only: Temperature,  // and after the cooling coil alone
   positions: Positions,
   course: Course,
   demands: PerRoom<Demand>,
@@ -80,9 +81,15 @@ pub fn plan(readings: Readings) -> Plan {
     result.positions.outdoor_damper >= 10
   }
 
-  // It goes by the mixed air, so that one coil doesn't fight an override of the other.
+  // It heats only mixed air that's too cold, and cools only mixed air that's too warm.
   claim result.positions.heating_valve == 0 or readings.mixed < result.supply_target
   claim result.positions.cooling_valve == 0 or readings.mixed > result.supply_target
+
+  // A valve opens further only while its own coil leaves that air short of the target.
+  claim result.positions.heating_valve <= readings.positions.heating_valve
+    or readings.heated_only < result.supply_target
+  claim result.positions.cooling_valve <= readings.positions.cooling_valve
+    or readings.cooled_only > result.supply_target
 
   // It never calls for both of its coils, nor for chilled water when no room wants cooling.
   claim result.positions.heating_valve == 0 or result.positions.cooling_valve == 0
@@ -91,7 +98,17 @@ pub fn plan(readings: Readings) -> Plan {
   // The fan's speed is set by the room that's named as driving the unit, and by no other.
   claim result.positions.fan == 30 + 70 * (driver(readings.demands)?.level else 0) / 100
 
-  Readings { outdoor, returning, mixed, supply, positions: now, course, demands } = readings
+  Readings {
+    outdoor,
+    returning,
+    mixed,
+    heated_only,
+    cooled_only,
+    positions: now,
+    course,
+    demands,
+  } = readings
+
   cooling = greatest(demands, demand => demand.cooling)
   usual_target = supply_target_for(cooling, returning)
   var positions = Positions {
@@ -112,9 +129,9 @@ pub fn plan(readings: Readings) -> Plan {
   positions.outdoor_damper = choice.damper
 
   if mixed < supply_target - supply_tolerance {
-    positions.heating_valve = trim(now.heating_valve, shortfall: supply_target - supply)
+    positions.heating_valve = trim(now.heating_valve, shortfall: supply_target - heated_only)
   } else if mixed > supply_target + supply_tolerance and cooling > 0 {
-    positions.cooling_valve = trim(now.cooling_valve, shortfall: supply - supply_target)
+    positions.cooling_valve = trim(now.cooling_valve, shortfall: cooled_only - supply_target)
   }
 
   Plan { positions, supply_target, is_free_cooling: choice.is_free_cooling }

@@ -193,7 +193,6 @@ fn Unit.readings(self) -> Readings {
   claim result.outdoor == @shows(:outdoor_temp)
   claim result.returning == @shows(:return_temp)
   claim result.mixed == @shows(:mixed_temp)
-  claim result.supply == @shows(:supply_temp)
   claim result.positions.fan == @shows(:fan_speed)
   claim every room: Room { result.demands[Int(room)] == @demand(room) }
 
@@ -202,7 +201,8 @@ fn Unit.readings(self) -> Readings {
     outdoor: @outdoor_temperature(),
     returning: thermometer(stages.returning.temperature),
     mixed: thermometer(stages.mixed.temperature),
-    supply: thermometer(stages.supply.temperature),
+    heated_only: thermometer(stages.heated.temperature),
+    cooled_only: thermometer(stages.cooled_only.temperature),
     positions: @equipment.positions,
     course: @course,
     demands: building.per_room(room => @demand(room)),

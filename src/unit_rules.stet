@@ -148,12 +148,34 @@ spec fn Unit.differs_only_in_coils(self, other: Unit) -> Bool {
 // Wherever one valve is, the unit sends the other to the same place as if it were shut.
 pub proof fn neither_coil_answers_the_other(unit: Unit, other: Unit) {
   require unit.differs_only_in_coils(other)
-  claim if unit.shows(:heating_valve) == other.shows(:heating_valve) {
-    unit.plan().positions.heating_valve == other.plan().positions.heating_valve
+  claim if unit.plan() returns ours and other.plan() returns theirs {
+    (unit.shows(:heating_valve) != other.shows(:heating_valve)
+        or ours.positions.heating_valve == theirs.positions.heating_valve)
+      and (unit.shows(:cooling_valve) != other.shows(:cooling_valve)
+        or ours.positions.cooling_valve == theirs.positions.cooling_valve)
   }
 
-  claim if unit.shows(:cooling_valve) == other.shows(:cooling_valve) {
-    unit.plan().positions.cooling_valve == other.plan().positions.cooling_valve
+  prove if unit.stages() returns ours and other.stages() returns theirs {
+    identical(ours.returning, theirs.returning)
+      and identical(ours.mixed, theirs.mixed)
+      and (unit.shows(:heating_valve) != other.shows(:heating_valve)
+        or identical(ours.heated, theirs.heated))
+      and (unit.shows(:cooling_valve) != other.shows(:cooling_valve)
+        or identical(ours.cooled_only, theirs.cooled_only))
+  }
+
+  prove if unit.readings() returns ours and other.readings() returns theirs {
+    ours.outdoor == theirs.outdoor
+      and ours.returning == theirs.returning
+      and ours.mixed == theirs.mixed
+      and ours.demands == theirs.demands
+      and ours.course == theirs.course
+      and ours.positions == unit.equipment.positions
+      and theirs.positions == other.equipment.positions
+      and (unit.shows(:heating_valve) != other.shows(:heating_valve)
+        or ours.heated_only == theirs.heated_only)
+      and (unit.shows(:cooling_valve) != other.shows(:cooling_valve)
+        or ours.cooled_only == theirs.cooled_only)
   }
 }
 
