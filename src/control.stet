@@ -127,10 +127,12 @@ pub fn plan(readings: Readings) -> Plan {
   supply_target = if cooling > 0 { steadiest_near(usual_target, situation) } else { usual_target }
   choice = intake.choose(situation, supply_target)
   positions.outdoor_damper = choice.damper
+  needs_chilled_water = cooling > 0 and not intake.suffices(situation, supply_target)
 
-  if mixed < supply_target - supply_tolerance {
+  // The tolerance is left to `trim`. If it also shut a valve here, that would flick at its edge.
+  if mixed < supply_target {
     positions.heating_valve = trim(now.heating_valve, shortfall: supply_target - heated_only)
-  } else if mixed > supply_target + supply_tolerance and cooling > 0 {
+  } else if mixed > supply_target and needs_chilled_water {
     positions.cooling_valve = trim(now.cooling_valve, shortfall: cooled_only - supply_target)
   }
 

@@ -63,6 +63,13 @@ pub fn choose(situation: Situation, supply_target: Temperature) -> Choice {
   }
 }
 
+// Outdoor air can do all of the cooling, and the damper is within a percent of doing it. In a frost
+// that can leave the mix a degree too warm, but a coil that made it up would turn at every step.
+pub fn suffices(situation: Situation, supply_target: Temperature) -> Bool {
+  Situation { outdoor, returning, damper, .. } = situation
+  outdoor < supply_target and damper >= most_before(supply_target, outdoor, returning) - 1
+}
+
 // The share of outdoor air that keeps the stalest room fresh.
 fn for_ventilation(fresh_air: Percent, outdoor: Temperature, returning: Temperature) -> Percent {
   wanted = measures.scale(fresh_air, from: least_ventilation)

@@ -102,6 +102,16 @@ test "cold outdoor air does all of the cooling" {
   expect unit.get("cooling.valve") == 0 and unit.get("heating.valve") == 0
 }
 
+test "in a hard frost, the cooling coil stays shut though the damper's steps are coarse" {
+  var unit = unit_with([("outdoor.mean", -300), ("server.reheat", 100), ("server.target", 160)])
+  unit.run_minutes(30)
+  for _ in 0..1800 {
+    unit.run(1)
+    expect unit.get("outdoor.free_cooling") == 1 and unit.get("cooling.valve") == 0
+    expect (unit.get("supply.temp") - unit.get("supply.target")).abs() <= 11
+  }
+}
+
 test "mild outdoor air does what it can, and the coil does the rest" {
   unit = after_cooling_with(170)
   expect unit.get("outdoor.free_cooling") == 1 and unit.get("outdoor.damper") == 100
@@ -752,6 +762,23 @@ test "the outdoor damper holds steady while ventilation gives way to a frost" {
     from: 28_800,
     to: 34_200,
   )
+}
+
+test "the heating coil holds steady while the mixed air is just below the supply target" {
+  var unit = unit_with([("outdoor.temp", 169), ("lobby.people", 0), ("meeting.people", 11)])
+  unit.set_rooms("target", [236, 237, 225, 226, 234])
+  unit.expect_steady_until(32_400)
+}
+
+test "the cooling coil doesn't chase the outdoor damper's steps in a hard frost" {
+  var unit = unit_with([("outdoor.temp", 229), ("lobby.people", 7)])
+  unit.set_each("target", 280)
+  unit.run_minutes(60)
+
+  unit.set("outdoor.temp", -360)
+  unit.release("lobby.people")
+  unit.set_rooms("target", [257, 258, 250, 264, 219])
+  unit.expect_steady_until(34_200)
 }
 
 test "a room answers a new target at once, even one that's a tenth of a degree away" {
