@@ -560,6 +560,28 @@ test "nothing that's set in a room that's shut off shows outside it while the fa
   }
 }
 
+test "cold rooms that are shut off don't trip the unit when the fan stops" {
+  var unit = unit_with([("outdoor.temp", -200)])
+  for room in ["lobby", "office", "meeting", "corner"] { unit.set("{room}.damper", 0) }
+  unit.run_until(115_200)
+  unit.set("fan.speed", 0)
+  unit.run_until(122_400)
+  expect unit.get("freeze.trip") == 0
+  expect unit.get("return.temp") == unit.get("server.temp")
+  expect unit.get("return.co2") == unit.get("server.co2")
+
+  unit.set("lobby.damper", 50)
+  unit.run(1)
+  expect (2 * unit.get("return.temp") - unit.get("lobby.temp") - unit.get("server.temp")).abs() <= 2
+}
+
+test "with every damper shut, the return air is an even mix of all five rooms" {
+  var unit = unit_with([("outdoor.temp", 50)])
+  unit.set_each("damper", 0)
+  unit.run_until(36_000)
+  expect (5 * unit.get("return.temp") - unit.get_each("temp").sum()).abs() <= 5
+}
+
 // ## Rooms that are past their targets
 
 fn at_noon_with(outdoor: Int, target: Int) -> Unit {
