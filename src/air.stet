@@ -44,9 +44,8 @@ pub fn through_unit(
   positions: Positions,
   airflow: Airflow,
 ) -> Stages {
-  // With no flow, the return duct holds a little of each room's air.
   flow = airflow.total()
-  returning = blend(rooms, if flow > 0.0 { airflow.rooms } else { [1.0; building.room_count] })
+  returning = blend(rooms, return_shares(positions, airflow))
 
   fresh = measures.fraction(positions.outdoor_damper)
   mixed = blend([outdoor, returning], [fresh, 1.0 - fresh])
@@ -58,6 +57,11 @@ pub fn through_unit(
     supply: cooling_coil.pass(heated, positions.cooling_valve, flow),
     cooled_only: cooling_coil.pass(mixed, positions.cooling_valve, flow),
   }
+}
+
+// How much of each room's air is in the return duct.
+pub fn return_shares(_positions: Positions, airflow: Airflow) -> PerRoom<F64> {
+  if airflow.total() > 0.0 { airflow.rooms } else { [1.0; building.room_count] }
 }
 
 fn blend(parts: [Air], amounts: [F64]) -> Air {

@@ -1,4 +1,5 @@
 // These tests run the whole simulation, and look at it through its points.
+import arrays
 import ./thermostat { Need }
 
 fn point_named(label: Str) -> Point { points.find(label) else panic("there's no {label}") }
@@ -580,6 +581,28 @@ test "with every damper shut, the return air is an even mix of all five rooms" {
   unit.set_each("damper", 0)
   unit.run_until(36_000)
   expect (5 * unit.get("return.temp") - unit.get_each("temp").sum()).abs() <= 5
+}
+
+test "while any damper is open, the air in a room whose damper is shut shows nowhere else" (
+  conditions: Conditions,
+  dampers: PerRoom<Percent>,
+  fan: Percent,
+  room: Room,
+) {
+  var unit = Unit.new()
+  unit.set_conditions(conditions)
+  unit.set_rooms("damper", arrays.map(dampers, damper => Int(damper)))
+  unit.set("{room.name}.damper", 0)
+  unit.set("fan.speed", each(0, fan))
+  unit.run_minutes(2)
+  if unit.get_each("damper").sum() == 0 { return }
+
+  var changed = copy unit
+  changed.spaces[Int(room)].air = Air { temperature: -30.0, co2: 9000.0 }
+  for point in points.all {
+    if point is :room(owner, _) and owner == room { continue }
+    expect changed.value(point) == unit.value(point)
+  }
 }
 
 // ## Rooms that are past their targets

@@ -25,6 +25,14 @@ pub proof fn a_shut_damper_passes_no_air(unit: Unit, room: Room) {
   }
 }
 
+// While any damper is open, air returns from just the rooms whose dampers are, fan or no fan.
+pub proof fn no_air_returns_through_a_shut_damper(unit: Unit, room: Room) {
+  claim if any other: Room { unit.room_shows(other, :damper) > 0 } {
+    share = air.return_shares(unit.equipment.positions, unit.airflow())[Int(room)]
+    if unit.room_shows(room, :damper) > 0 { share > 0.0 } else { share == 0.0 }
+  }
+}
+
 // ## Rewinding
 
 pub spec fn Unit.trip_count(self) -> Int { @equipment.trip_count }
