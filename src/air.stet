@@ -59,9 +59,13 @@ pub fn through_unit(
   }
 }
 
-// How much of each room's air is in the return duct.
-pub fn return_shares(_positions: Positions, airflow: Airflow) -> PerRoom<F64> {
-  if airflow.total() > 0.0 { airflow.rooms } else { [1.0; building.room_count] }
+// How much of each room's air is in the return duct. With no flow, it holds a little from each room
+// whose damper is open, or from all of them if none is.
+pub fn return_shares(positions: Positions, airflow: Airflow) -> PerRoom<F64> {
+  if airflow.total() > 0.0 { return airflow.rooms }
+  dampers = positions.room_dampers
+  is_all_shut = dampers.all(damper => damper == 0)
+  building.per_room(room => if dampers[Int(room)] > 0 or is_all_shut { 1.0 } else { 0.0 })
 }
 
 fn blend(parts: [Air], amounts: [F64]) -> Air {
