@@ -1,9 +1,5 @@
 # Notes
 
-## Open questions
-- **Should a rewind be able to end a freeze trip?** It can't. The ticket puts the equipment back as it was, but makes no exception to rule 2. So during a trip, a rewind is refused with `cannot_rewind`, unless the mark was made during that same trip. Reset the trip, and then rewind.
-- **Should a rewind take back the trips' numbers?** It doesn't, or a late copy of `reset 1` could clear a later trip, against rule 2. So a trial that tripped as 1 trips as 2 when it's run again, and its `reset 1` is refused with `wrong_trip`. It goes the same way only if it resets the number that `freeze.trip` reads.
-
 ## Rules that must always hold
 1. The fan never runs while every room's damper is shut, whatever I command.
 2. A freeze trip stops the fan and shuts out the outdoor air, and stays until I reset that trip.
@@ -18,10 +14,14 @@
 11. While paused, the clock moves only by an advance, never backward, and never past that advance's TIME or the first second that meets its `until`. The one exception is a rewind, which takes it to the marked time.
 12. After a rewind, the same requests at the same simulated times give the rooms the same temperatures, stale air and flows as they did after the mark. Rule 2 outranks this, so a reset has to name a new trip by its new number.
 13. Marking changes no reading and no report, then or later, until I rewind.
+14. Left alone, the unit and its rooms hold steady. While I change nothing and no equipment is overridden, the fan, every damper and valve, every room's demand and `outdoor.free_cooling` each turn at most 20 times in any ten minutes. A point turns when it moves the opposite way to its last move.
+15. Neither coil works to undo my override of the other.
+16. While any room's damper is open, no air returns from a room whose damper is shut.
 
 ## Other rules
 - `why` names the one room that sets the fan. So it can name a room that wants heat while the cooling coil works for another.
 - A restart begins a new building, so no trip outlasts it.
+- A rewind ends no freeze trip, and takes back no trip's number. So a trial that tripped as 1 trips as 2 when it's run again.
 - A threshold counts in the point's own unit, so for a temperature, 5 is half a degree.
 - The server makes up the weather and the people, and a caller may override either.
 - A caller may open the outdoor damper when that doesn't help. Rule 3 binds only the unit's own choice, while rules 1 and 2 bind callers too.
@@ -33,15 +33,21 @@
 - Left to itself, the fan runs at 30% or more, and each room's damper is at least 20% open, day and night.
 - While the fan is stopped without a trip, the unit shuts the outdoor damper and both coils, unless they're overridden.
 - A room may go on asking for cooling just below its target, but the most that it may ask for falls smoothly to nothing at half a degree, and so does heat above it. Its call for fresh air doesn't depend on its temperature.
+- A room's call for cooling or heat may be a percent either side of what it needs, and its call for fresh air two percent over. It still answers a new target at once, and settles at it.
 - A thermostat takes some minutes to forget what its room used to need, so after a target changes, a room may ask for nothing for a while.
 - A room that's shut off goes on warming, cooling and going stale, and its thermostat goes on running. Its reheat valve moves toward shut, unless that's overridden. It asks again as soon as its damper is released or set above 0.
-- While the fan is stopped, the return air is an even mix of all five rooms' air, even that of one that's shut off.
+- While no air moves, the return air is an even mix of the rooms whose dampers read above 0, or of all five if none does.
 - Ventilation takes at least 10% outdoor air, but gives way to keep the mixed air at 7 °C. So a crowded room can pass its CO₂ limit in winter.
+- Rather than turn back, an outdoor damper that was closing stops one percent short, though not below ventilation's tenth.
+- `supply.target` gives way by a tenth of a degree when that saves turning the outdoor damper back, or starting or stopping free cooling.
+- Free cooling is phased in as the outdoor air goes from one to three degrees cooler than the return air. On the way out, it may lag by a tenth of a degree.
 - Whether outdoor air would help goes by temperature alone, since there's no humidity.
 - `outdoor.free_cooling` and `why` give the unit's own choice, even while a caller overrides the damper or the running fan.
-- The unit heats or cools by the mixed air's temperature, so one coil doesn't fight an override of the other.
+- A coil that's left alone opens only as far as it takes to bring the mixed air to `supply.target`, to within 0.4 °C, as though the other coil were shut. `supply.target` still follows the rooms, so it moves as an overridden coil warms or cools them.
+- The cooling coil stays shut while outdoor air can do all of the cooling and the damper is within a percent of doing it. So in a hard frost, the supply can be about a degree above `supply.target`.
 - A tie in `why` goes to the first room in README.md's order, and to cooling, then heating, then fresh air.
 - Of two writes to a point, the later to arrive wins, even if it's a delayed copy.
+- A caller that restarts on the same port inherits its watches.
 - A watch's first reply counts as its first report. Changing its threshold keeps measuring from its last report.
 - While the clock runs, a move that's undone between two checks isn't reported.
 - The request that pauses the clock, and the one that starts it again, both count as made while paused, so their reports follow their replies at once.

@@ -124,7 +124,11 @@ Every value is a whole number. Temperatures are in tenths of a degree Celsius, s
 
 Reading the fan, a damper or a valve gives where it really is. Dampers and valves take 100 simulated seconds from end to end, and the fan takes 50.
 
-To shut a room off, set its damper to 0. Once the damper reads 0, the room asks for nothing, until the damper is released or set above 0.
+To shut a room off, set its damper to 0. Once the damper reads 0, the room asks for nothing, until the damper is released or set above 0. None of its air returns to the unit, unless every room's damper is shut.
+
+If you override one coil, the other doesn't make up for it, so the change shows in `supply.temp`. The rooms then feel it, and `supply.target` follows them.
+
+Left alone, the equipment, the rooms' demands and `outdoor.free_cooling` hold steady. For that, a demand can lag by up to two percent, the outdoor damper can stop one percent short, and `supply.target` can give way by a tenth of a degree.
 
 ## What's proved, and what's tested
 
@@ -138,11 +142,14 @@ These are proved whatever callers send, except where a part is said to be only t
 6. **`why`.** The room that it names has the greatest `ROOM.demand`, with ties settled as NOTES.md says, and sets the fan speed that the unit asks for. It names no room exactly when there's a trip, the fan is stopped or every demand is 0, and tells those apart.
 7. **Refusals.** A refused request changes nothing. A well-formed request is refused only for a read-only point, a value out of range, a reset that's early or names another trip, a watch from a 1,001st watcher, an advance, mark or rewind while the clock runs, an advance to more than 86,400 ahead, or a rewind that has no mark or would end a trip. Only callers who have a watch count as watchers. The ranges themselves are only tested.
 8. **A room that's shut off.** While its damper is set to 0 and reads 0, its `ROOM.demand` is 0, `why` doesn't name it, and the unit treats it as asking for nothing.
-9. **A room that's past its target.** One that reads half a degree or more below its target asks for no cooling, and one that reads that much above asks for no heat. That a room does ask for the cooling or heat that it needs, and settles at its target without flicking, is only tested, and REVIEWS.md has a room that does flick.
+9. **A room that's past its target.** One that reads half a degree or more below its target asks for no cooling, and one that reads that much above asks for no heat. That a room does ask for the cooling or heat that it needs, and settles at its target, is only tested.
 10. **Repeating a trial.** While paused, waiting changes no reading. What the building does in a second of an advance doesn't depend on which advance runs it, the real time, who is watching or the mark.
 11. **A paused clock.** Only an advance or a rewind moves it. An advance moves it a second at a time, never past TIME or a second that meets the `until`, and stops for the first reason that applies. It's only tested that an advance keeps going until then, and when it counts as `busy`.
 12. **Rewinding.** A rewind puts the clock, rooms, thermostats, equipment and overrides back exactly as they were marked, so every point reads as it did then, and the clock is still paused.
 13. **Marking.** A mark remembers the building, changes nothing else and brings no report. No other request changes the mark, and nor does time.
+14. **Holding steady.** This is only tested, through whole days and for drawn weather, targets, people and limits.
+15. **The coils.** Where the unit sends one coil's valve doesn't depend on where the other's is. It heats only mixed air that's below `supply.target` and cools only mixed air that's above, and opens a valve further only while that coil alone falls short. That a valve opens enough, and closes again when it's doing too much, is only tested.
+16. **The return air.** While any room's damper is open, just the rooms whose dampers are open have a share in the return air, whether or not the fan runs. How the shares are mixed, and that they're even while no air moves, is only tested.
 
 The proofs of 10, 12 and 13 cover one request or one second. It's only tested that a whole trial repeats, on a new server or after a rewind, and that marking changes none of its readings or reports. After a rewind, a trial that trips and resets repeats only if it resets the new trip's number. With the old number the unit stays tripped, and the rooms' readings differ.
 
