@@ -72,7 +72,7 @@ To compare two settings from the same morning, mark it and rewind. On a new paus
 
 ## Requests
 
-A request is one datagram of ASCII words, of up to 4,096 bytes. The reply is one line, `ok …` or `error NAME explanation` (src/refusal.stet has the names). Begin a request with a number, as in `7 read fan.speed`, and its reply begins with the same digits. If no reply comes, ask again, since every request is safe to repeat.
+A request is one datagram of ASCII words, of up to 4,096 bytes. The reply is one line, `ok …` or `error NAME explanation` (src/refusal.stet has the names). Begin a request with a number, as in `7 read fan.speed`, and its reply begins with the same digits. If no reply comes, ask again, but see [Repeating a request](#repeating-a-request) for when that can do harm.
 
 | Request | What it does |
 |-|-|
@@ -96,9 +96,29 @@ There's one mark, for all callers, and it lasts until the next `mark` or a resta
 
 A rewind never ends a freeze trip. During one it's refused with `cannot_rewind`, unless the mark was made during that same trip, so reset the trip first. A new trip after a rewind gets a new number, so a trial that you repeat should read `freeze.trip` before it resets.
 
-A watch belongs to the address and port that asked for it, and lasts five real minutes, so send it again every minute or two. That repeats its last report, with that report's time, which is also how to recover a lost one. Reports that are due together share a datagram, a line each. A caller's replies and reports are sent in the order that they're made, so no report is sent before its watch's first reply, or after the reply that ends it.
+A watch belongs to the address and port that asked for it, and lasts five real minutes, so send it again every minute or two. That repeats its last report, with that report's time, which is also how to recover a lost one. A caller that restarts on the same port inherits its watches, and their last reports, so `unwatch` first for a fresh one. Reports that are due together share a datagram, a line each. A caller's replies and reports are sent in the order that they're made, so no report is sent before its watch's first reply, or after the reply that ends it.
 
-While the clock runs, points are checked ten times a real second. While it's paused, they're checked after each second of an advance and each request that changes anything, so no move is missed. An advance's reports come before its reply, in datagrams of up to 4,096 bytes, and those of any other request come straight after its reply. An advance can make reports faster than you read them, and UDP drops what your socket can't hold, which is about 2,000 on Linux. If `number` skips, advance in shorter steps.
+While the clock runs, points are checked ten times a real second. While it's paused, they're checked after each second of an advance and each request that changes anything, so no move is missed. An advance's reports come before its reply, in datagrams of up to 4,096 bytes, and those of any other request come straight after its reply.
+
+### Lost reports
+
+An advance can make reports faster than you read them, and UDP drops what your socket can't hold. That limit goes by datagrams, and not by reports. With Linux's usual buffer of 208 KB, a socket holds 256 small datagrams or 25 full ones. One long advance fills its datagrams, so about 2,000 reports fit. But each advance ends with a datagram of its own to every watcher that it has news for, so after one-second advances as few as 256 do.
+
+Shorter steps therefore help only if each watcher reads between them.
+
+A skip in `number` shows a loss in the middle. A loss at the end shows no skip, and the advance's `ok` can still arrive. To find one, read all that's waiting, send the watch again, and compare the `number` in its reply with the last that you got. That reply repeats the last report, but those in between are gone.
+
+### Repeating a request
+
+A repeat is carried out afresh, even if it begins with the same number, and so is a late copy. That's harmless if nothing else has happened since the first, and reading always is. Otherwise it can do harm:
+
+- After another caller's `rewind`, a repeated `advance` runs the clock again, and spoils that caller's trial.
+- A repeated `rewind` throws away all that anyone has done since the first.
+- A repeated `mark` replaces the mark with the building as it is now, and the marked moment is lost.
+- A repeated `set` or `release` undoes a later write to that point, or a rewind's restoring of it.
+- A repeated `reset` clears its trip again, if a rewind has brought that trip back.
+
+So callers that share a server should agree on who writes, and who moves the clock. If in doubt, read `clock.seconds` or `overrides` before you repeat a request.
 
 ## Points
 

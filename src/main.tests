@@ -437,6 +437,17 @@ test "an advance's reports share datagrams, and come before its reply" {
   })
 }
 
+test "a watch that's sent again gives its last number, and one that's ended first starts afresh" {
+  with_server(0, () => {
+    expect send("bo", "watch clock.seconds 30") == "ok clock.seconds=28800 number=1 at=28800\n"
+    advance_to(28_900)
+    _ = drain("bo")
+    expect send("bo", "watch clock.seconds 30") == "ok clock.seconds=28890 number=4 at=28890\n"
+    expect send("bo", "unwatch clock.seconds") == "ok\n"
+    expect send("bo", "watch clock.seconds 30") == "ok clock.seconds=28900 number=1 at=28900\n"
+  })
+}
+
 test "an advance is refused for its words, then for a running clock, then for going too far" {
   (speed, request, refusal) = each(
     (0, "advance 115201", "too_far"),
@@ -614,6 +625,16 @@ test "a watch carries on through a rewind, and is checked straight after its rep
     expect ask("rewind") == "ok clock.seconds=28800\n" and drain("ann").is_empty()
     expect exchange("ann", "advance 36000")
       == ["report meeting.people=12 number=4 at=36000", "ok clock.seconds=36000 stop=time"]
+  })
+}
+
+test "an advance that's repeated after another caller's rewind runs the clock again" {
+  with_server(0, () => {
+    expect ask("mark") == "ok clock.seconds=28800\n"
+    expect ask("7 advance 29000") == "7 ok clock.seconds=29000 stop=time\n"
+    expect send("bo", "rewind") == "ok clock.seconds=28800\n"
+    expect ask("7 advance 29000") == "7 ok clock.seconds=29000 stop=time\n"
+    expect value_of("clock.seconds") == 29_000
   })
 }
 
