@@ -168,7 +168,7 @@ These are proved whatever callers send, except where a part is said to be only t
 12. **Rewinding.** A rewind puts the clock, rooms, thermostats, equipment and overrides back exactly as they were marked, so every point reads as it did then, and the clock is still paused.
 13. **Marking.** A mark remembers the building, changes nothing else and brings no report. No other request changes the mark, and nor does time.
 14. **Holding steady.** This is only tested, through whole days and for drawn weather, targets, people and limits.
-15. **The coils.** Where the unit sends one coil's valve doesn't depend on where the other's is. It heats only mixed air that's below `supply.target` and cools only mixed air that's above, and opens a valve further only while that coil alone falls short. That a valve opens enough, and closes again when it's doing too much, is only tested.
+15. **The coils.** In any one second, where the unit sends one coil's valve doesn't depend on where the other's is. It heats only mixed air that's below `supply.target` and cools only mixed air that's above, and opens a valve further only while that coil alone falls short. It's only tested what each coil alone does to the air, that a valve opens enough, and that it closes again when it's doing too much.
 16. **The return air.** While any room's damper is open, just the rooms whose dampers are open have a share in the return air, whether or not the fan runs. How the shares are mixed, and that they're even while no air moves, is only tested.
 
 The proofs of 10, 12 and 13 cover one request or one second. It's only tested that a whole trial repeats, on a new server or after a rewind, and that marking changes none of its readings or reports. After a rewind, a trial that trips and resets repeats only if it resets the new trip's number. With the old number the unit stays tripped, and the rooms' readings differ.
