@@ -163,6 +163,7 @@ pub proof fn neither_coil_answers_the_other(unit: Unit, other: Unit) {
         or ours.positions.cooling_valve == theirs.positions.cooling_valve)
   }
 
+  // The air that each coil goes by is the same in both, and so are the readings of it.
   prove if unit.stages() returns ours and other.stages() returns theirs {
     identical(ours.returning, theirs.returning)
       and identical(ours.mixed, theirs.mixed)
