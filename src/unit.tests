@@ -1,5 +1,4 @@
 // These tests run the whole simulation, and look at it through its points.
-import arrays
 import ./thermostat { Need }
 
 fn point_named(label: Str) -> Point { points.find(label) else panic("there's no {label}") }
@@ -591,7 +590,7 @@ test "while any damper is open, the air in a room whose damper is shut shows now
 ) {
   var unit = Unit.new()
   unit.set_conditions(conditions)
-  unit.set_rooms("damper", arrays.map(dampers, damper => Int(damper)))
+  unit.set_rooms("damper", building.per_room(other => Int(dampers[Int(other)])))
   unit.set("{room.name}.damper", 0)
   unit.set("fan.speed", each(0, fan))
   unit.run_minutes(2)
