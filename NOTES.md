@@ -19,43 +19,39 @@
 16. While any room's damper is open, no air returns from a room whose damper is shut.
 
 ## Other rules
-- `why` names the one room that sets the fan. So it can name a room that wants heat while the cooling coil works for another.
-- A restart begins a new building, so no trip outlasts it.
-- A rewind ends no freeze trip, and takes back no trip's number. So a trial that tripped as 1 trips as 2 when it's run again.
-- A threshold counts in the point's own unit, so for a temperature, 5 is half a degree.
-- The server makes up the weather and the people, and a caller may override either.
-- A caller may open the outdoor damper when that doesn't help. Rule 3 binds only the unit's own choice, while rules 1 and 2 bind callers too.
-- The server listens on the loopback address only.
+
+### The fan and `why`
+- Left to itself, the fan runs at 30% or more, and each room's damper is at least 20% open, day and night. A fan that stopped because every damper was shut starts again once one opens.
+- `why` can name a room that wants heat while the cooling coil works for another. A tie goes to the first room in README.md's order, and to cooling, then heating, then fresh air.
+- `outdoor.free_cooling` and `why` give the unit's own choice, even while a caller overrides the damper or the running fan. Rule 3 binds only that choice, so a caller may open the outdoor damper when that doesn't help. Rules 1 and 2 bind callers too.
+
+### Freeze trips
 - The freeze sensor lags its air, and follows two thirds of a change in half a minute.
-- A trip can't be reset until the freeze sensor reads 7 °C. A reset with no trip succeeds and does nothing.
+- A reset with no trip succeeds and does nothing.
 - Overrides are still accepted during a trip, and those that it outranks take effect after the reset.
-- The fan starts again by itself once a room's damper opens.
-- Left to itself, the fan runs at 30% or more, and each room's damper is at least 20% open, day and night.
-- While the fan is stopped without a trip, the unit shuts the outdoor damper and both coils, unless they're overridden.
+
+### Rooms
 - A room may go on asking for cooling just below its target, but the most that it may ask for falls smoothly to nothing at half a degree, and so does heat above it. Its call for fresh air doesn't depend on its temperature.
-- A room's call for cooling or heat may be a percent either side of what it needs, and its call for fresh air two percent over. It still answers a new target at once, and settles at it.
-- A thermostat takes some minutes to forget what its room used to need, so after a target changes, a room may ask for nothing for a while.
-- A room that's shut off goes on warming, cooling and going stale, and its thermostat goes on running. Its reheat valve moves toward shut, unless that's overridden. It asks again as soon as its damper is released or set above 0.
+- A room's call for cooling or heat may be a percent either side of what it needs, and its call for fresh air two percent over. It still answers a new target at once, and settles at it. But a thermostat takes some minutes to forget what its room used to need, so after a target changes, a room may ask for nothing for a while.
+- A room that's shut off goes on warming, cooling and going stale, and its thermostat goes on running.
 - While no air moves, the return air is an even mix of the rooms whose dampers read above 0, or of all five if none does.
+
+### Outdoor air and the coils
 - Ventilation takes at least 10% outdoor air, but gives way to keep the mixed air at 7 °C. So a crowded room can pass its CO₂ limit in winter.
+- Whether outdoor air would help goes by temperature alone, since there's no humidity.
+- Free cooling is phased in as the outdoor air goes from one to three degrees cooler than the return air. On the way out, it may lag by a tenth of a degree.
 - Rather than turn back, an outdoor damper that was closing stops one percent short, though not below ventilation's tenth.
 - `supply.target` gives way by a tenth of a degree when that saves turning the outdoor damper back, or starting or stopping free cooling.
-- Free cooling is phased in as the outdoor air goes from one to three degrees cooler than the return air. On the way out, it may lag by a tenth of a degree.
-- Whether outdoor air would help goes by temperature alone, since there's no humidity.
-- `outdoor.free_cooling` and `why` give the unit's own choice, even while a caller overrides the damper or the running fan.
-- A coil that's left alone opens only as far as it takes to bring the mixed air to `supply.target`, to within 0.4 °C, as though the other coil were shut. `supply.target` still follows the rooms, so it moves as an overridden coil warms or cools them.
+- A coil that's left alone opens only as far as it takes to bring the mixed air to `supply.target`, to within 0.4 °C, as though the other coil were shut.
 - The cooling coil stays shut while outdoor air can do all of the cooling and the damper is within a percent of doing it. So in a hard frost, the supply can be about a degree above `supply.target`.
-- A tie in `why` goes to the first room in README.md's order, and to cooling, then heating, then fresh air.
-- Of two writes to a point, the later to arrive wins, even if it's a delayed copy.
-- A caller that restarts on the same port inherits its watches.
-- A watch's first reply counts as its first report. Changing its threshold keeps measuring from its last report.
-- While the clock runs, a move that's undone between two checks isn't reported.
-- The request that pauses the clock, and the one that starts it again, both count as made while paused, so their reports follow their replies at once.
-- While paused, lowering a watch's threshold brings any report that it makes due straight after the reply.
-- The old speed counts up to the moment that a new one is set, so the clock may move on a little just before a pause is answered. If the server has stalled, it makes up at most a simulated hour then, and drops the rest.
-- An advance with several faults is refused for its words first, and then for its TIME, POINT and VALUE in that order. As in other requests, a number that doesn't fit in 64 bits is a `bad_number`.
+
+### Watches
+- A watch's first reply counts as its first report, and a new threshold keeps measuring from its last report. While paused, a report that a lower threshold makes due comes straight after the reply.
+- While the clock runs, a move that's undone between two checks isn't reported. The request that pauses the clock, and the one that starts it again, both count as made while paused, so their reports follow their replies at once.
 - An advance's reports are in order of time for each caller. One caller may hear of a later second before another hears of an earlier one.
-- A rewind to a mark that was made during a trip brings that trip back, with its number, even if it has been reset since. It then has to be reset again.
-- A late copy of a `mark` or a `rewind` is carried out when it arrives, like any other write.
-- At most 1,000 callers can have watches at once. More get `too_many_watchers`. A place is free as soon as its caller ends its last watch, or at the next check if that watch lapses.
+- A watcher's place is free as soon as it ends its last watch, or at the next check if that watch lapses.
+
+### The clock and requests
+- The clock may move on a little just before a pause is answered. If the server has stalled when a new speed is set, it makes up at most a simulated hour, and drops the rest.
+- An advance with several faults is refused for its words first, and then for its TIME, POINT and VALUE in that order. As in other requests, a number that doesn't fit in 64 bits is a `bad_number`.
 - A datagram gets no reply if it's blank, too long or not ASCII text, or if its first word after any number is `ok`, `error` or `report`.

@@ -11,7 +11,7 @@ A simulated ventilation unit, served over UDP, for trying building controls agai
     stet build
     tmp/main --port 4780 --speed 60
 
-It listens on 127.0.0.1, and starts a new building at 08:00 each time. `--speed` is the simulated seconds in each real one, from 0 (paused) to 3600, and is 1 by default. In another terminal, with bash:
+It listens on 127.0.0.1, and starts a new building at 08:00 each time, so no override, watch, mark or freeze trip outlasts a restart. `--speed` is the simulated seconds in each real one, from 0 (paused) to 3600, and is 1 by default. In another terminal, with bash:
 
     exec 3<>/dev/udp/127.0.0.1/4780
     hear() { dd bs=64k count=1 status=none <&3; }
@@ -82,8 +82,8 @@ A request is one datagram of ASCII words, of up to 4,096 bytes. The reply is one
 | `release POINT` | Gives a point back to the simulation, or a target back to its default |
 | `overrides` | Lists what has been set |
 | `why` | Names the room that asks the most of the unit, its `reason` (`cooling`, `heating` or `fresh_air`) and its `demand`. With `room=none`, the reason is `satisfied`, `fan_stopped` or `freeze_trip` |
-| `reset TRIP` | Clears the freeze trip whose number is in `freeze.trip` |
-| `watch POINT THRESHOLD` | Gives the value, and then sends `report name=value number=N at=T` whenever it has moved by the threshold since its last report. T is the `clock.seconds` at which the value was read |
+| `reset TRIP` | Clears the freeze trip whose number is in `freeze.trip`, once `freeze.temp` reads 7 °C |
+| `watch POINT THRESHOLD` | Gives the value, and then sends `report name=value number=N at=T` whenever it has moved by the threshold since its last report. The threshold is in the point's own unit, so for a temperature, 5 is half a degree. T is the `clock.seconds` at which the value was read |
 | `unwatch POINT` | Ends a watch |
 | `advance TIME` | While the clock is paused, runs the building until `clock.seconds` reads TIME, which can be up to 86,400 ahead |
 | `advance TIME until POINT above VALUE` | The same, but stops at the first second that the point reads over the value, or under it with `below` |
@@ -94,9 +94,9 @@ An advance runs as fast as it can, and no other request is carried out meanwhile
 
 There's one mark, for all callers, and it lasts until the next `mark` or a restart, however often you rewind, and even if the clock runs meanwhile. Watches aren't part of it. They carry on from their last reports, so after a rewind `at` can go back while `number` goes on. Both requests are refused with `clock_running` unless the clock is paused, and a rewind with `cannot_rewind` if nothing is marked.
 
-A rewind never ends a freeze trip. During one it's refused with `cannot_rewind`, unless the mark was made during that same trip, so reset the trip first. A new trip after a rewind gets a new number, so a trial that you repeat should read `freeze.trip` before it resets.
+A rewind never ends a freeze trip. During one it's refused with `cannot_rewind`, unless the mark was made during that same trip, so reset the trip first. A rewind to a mark that was made during a trip brings that trip back, with its number, even if you've reset it since, and you then have to reset it again. A new trip always gets a new number, so a trial that tripped as 1 trips as 2 when it's run again. Read `freeze.trip` before you reset.
 
-A watch belongs to the address and port that asked for it, and lasts five real minutes, so send it again every minute or two. That repeats its last report, with that report's time, which is also how to recover a lost one. A caller that restarts on the same port inherits its watches, and their last reports, so `unwatch` first for a fresh one. Reports that are due together share a datagram, a line each. A caller's replies and reports are sent in the order that they're made, so no report is sent before its watch's first reply, or after the reply that ends it.
+A watch belongs to the address and port that asked for it, and lasts five real minutes, so send it again every minute or two. That repeats its last report, with that report's time, which is also how to recover a lost one. A caller that restarts on the same port inherits its watches, and their last reports, so `unwatch` first for a fresh one. At most 1,000 callers can have watches at once, and more get `too_many_watchers`. Reports that are due together share a datagram, a line each. A caller's replies and reports are sent in the order that they're made, so no report is sent before its watch's first reply, or after the reply that ends it.
 
 While the clock runs, points are checked ten times a real second. While it's paused, they're checked after each second of an advance and each request that changes anything, so no move is missed. An advance's reports come before its reply, in datagrams of up to 4,096 bytes, and those of any other request come straight after its reply.
 
@@ -110,7 +110,7 @@ A skip in `number` shows a loss in the middle. A loss at the end shows no skip, 
 
 ### Repeating a request
 
-A repeat is carried out afresh, even if it begins with the same number, and so is a late copy. That's harmless if nothing else has happened since the first, and reading always is. Otherwise it can do harm:
+Each request is carried out when it arrives, so of two writes to a point, the later to arrive wins. A repeat is carried out afresh, even if it begins with the same number, and so is a late copy. That's harmless if nothing else has happened since the first, and reading always is. Otherwise it can do harm:
 
 - After another caller's `rewind`, a repeated `advance` runs the clock again, and spoils that caller's trial.
 - A repeated `rewind` throws away all that anyone has done since the first.
