@@ -48,6 +48,28 @@ test "a bad request is told what's wrong" {
   })
 }
 
+test "a request with several faults is refused for its point, then its number, then what it asks" {
+  (request, start) = each(
+    ("set attic.temp warm", "error unknown_point "),
+    ("watch attic.temp 0", "error unknown_point "),
+    ("set lobby.temp warm", "error bad_number "),
+    ("set lobby.temp 9999", "error read_only "),
+    ("07 advance 28900 until lobby.temp near 220", "07 error bad_request "),
+  )
+
+  with_server(0, () => { expect ask(request).starts_with(start) })
+}
+
+test "a request with nothing to end or to list succeeds, and a point can be read twice" {
+  with_server(0, () => {
+    for request in ["unwatch fan.speed", "release lobby.target", "overrides"] {
+      expect ask(request) == "ok\n"
+    }
+
+    expect ask("read lobby.people lobby.people") == "ok lobby.people=5 lobby.people=5\n"
+  })
+}
+
 test "replies, blanks and binary datagrams get no reply" {
   with_server(1, () => {
     for text in ["ok", "7 error bad_request no", "report fan.speed=1 number=2", " \n", "\0read"] {
@@ -690,6 +712,81 @@ test "a rewind ends no trip, and a late copy of a reset from before it clears no
       expect ask("reset {trip}") == "ok\n"
       expect ask("rewind") == "ok clock.seconds=28800\n" and ask("read") == at_mark
     }
+  })
+}
+
+test "a rewind brings back the marked trip after its reset, and a watcher hears of each" {
+  with_server(0, () => {
+    expect ask("set outdoor.damper 100") == "ok\n" and ask("set outdoor.temp -250") == "ok\n"
+    advance_to(28_943)
+    expect ask("watch freeze.trip 1") == "ok freeze.trip=1 number=1 at=28943\n"
+    expect ask("mark") == "ok clock.seconds=28943\n"
+
+    expect ask("reset 1") == "ok\n"
+    expect listen("ann") == "report freeze.trip=0 number=2 at=28943\n"
+    expect ask("rewind") == "ok clock.seconds=28943\n"
+    expect listen("ann") == "report freeze.trip=1 number=3 at=28943\n"
+    expect ask("reset 1") == "ok\n"
+    expect listen("ann") == "report freeze.trip=0 number=4 at=28943\n"
+    expect ask("reset 1") == "ok\n" and listen("ann") == ""
+  })
+}
+
+// ## Holding steady
+
+test "through a usual day, the unit makes just these moves" {
+  last_reports = [
+    ("fan.speed", "60 number=142 at=106870"),
+    ("outdoor.damper", "45 number=306 at=114732"),
+    ("outdoor.free_cooling", "1 number=4 at=57629"),
+    ("cooling.valve", "0 number=107 at=67460"),
+    ("heating.valve", "0 number=9 at=28906"),
+    ("supply.target", "176 number=199 at=113332"),
+    ("server.demand", "44 number=197 at=112209"),
+  ]
+
+  with_server(0, () => {
+    for (label, _) in last_reports { expect ask("watch {label} 1").starts_with("ok {label}=") }
+    for time in 32_400..=115_200 by 3600 {
+      expect exchange("ann", "advance {time}").last() == "ok clock.seconds={time} stop=time"
+    }
+
+    for (label, last) in last_reports { expect ask("watch {label} 1") == "ok {label}={last}\n" }
+  })
+}
+
+// A demand of 52 would by itself make the target 168.
+test "the supply target gives way by a tenth of a degree rather than turn the outdoor damper" {
+  with_server(0, () => {
+    for (time, demand) in [(32_679, 53), (32_680, 52)] {
+      advance_to(time)
+      expect ask("why") == "ok room=lobby reason=cooling demand={demand}\n"
+      expect ask("read supply.target outdoor.damper") == "ok supply.target=167 outdoor.damper=67\n"
+    }
+  })
+}
+
+test "free cooling that has stopped doesn't start again in the same air, but a rewind restores it" {
+  with_server(0, () => {
+    expect ask("set server.target 180") == "ok\n"
+    for (outdoor, time) in [(170, 34_200), (195, 34_320), (197, 34_330)] {
+      expect ask("set outdoor.temp {outdoor}") == "ok\n"
+      advance_to(time)
+    }
+
+    read_intake = "read outdoor.damper outdoor.free_cooling"
+    expect value_of("return.temp") == 209
+    expect ask(read_intake) == "ok outdoor.damper=11 outdoor.free_cooling=1\n"
+    expect ask("mark") == "ok clock.seconds=34330\n"
+    for (outdoor, time) in [(198, 34_331), (197, 34_341)] {
+      expect ask("set outdoor.temp {outdoor}") == "ok\n"
+      advance_to(time)
+    }
+
+    expect ask(read_intake) == "ok outdoor.damper=10 outdoor.free_cooling=0\n"
+    expect ask("rewind") == "ok clock.seconds=34330\n"
+    advance_to(34_341)
+    expect ask(read_intake) == "ok outdoor.damper=11 outdoor.free_cooling=1\n"
   })
 }
 
