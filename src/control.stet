@@ -5,7 +5,7 @@
 // air that's cold enough for the hottest room is reheated for the others.
 import ./building { PerRoom, Room }
 import ./equipment { Positions }
-import ./intake { Course, Situation }
+import ./intake { Choice, Course, Situation }
 import ./measures { Percent, Temperature }
 import ./thermostat { Demand, Need }
 
@@ -41,7 +41,7 @@ pub data Plan {
 
 // The temperature of air that has `share` percent from outdoors, times 100.
 spec fn mix(readings: Readings, share: Int) -> Int {
-  share * readings.outdoor + (100 - share) * readings.returning
+  intake.mix(readings.outdoor, readings.returning, share)
 }
 
 pub fn plan(readings: Readings) -> Plan {
@@ -98,45 +98,39 @@ pub fn plan(readings: Readings) -> Plan {
   // The fan's speed is set by the room that's named as driving the unit, and by no other.
   claim result.positions.fan == 30 + 70 * (driver(readings.demands)?.level else 0) / 100
 
-  Readings {
-    outdoor,
-    returning,
-    mixed,
-    heated_only,
-    cooled_only,
-    positions: now,
-    course,
-    demands,
-  } = readings
+  for_rooms = serve_rooms(readings.demands)
+  cooling = greatest(readings.demands, demand => demand.cooling)
+  usual_target = supply_target_for(cooling, readings.returning)
 
-  cooling = greatest(demands, demand => demand.cooling)
-  usual_target = supply_target_for(cooling, returning)
-  var positions = Positions {
+  // With no air moving, the intake and both coils stay shut.
+  if readings.positions.fan == 0 {
+    return Plan { positions: for_rooms, supply_target: usual_target }
+  }
+
+  situation = intake_situation(readings, wants_cooling: cooling > 0)
+  Choice { supply_target, damper, is_free_cooling } = intake.choose(situation, usual_target)
+  needs_chilled_water = situation.wants_cooling and not intake.suffices(situation, supply_target)
+  positions = Positions {
+    ..for_rooms,
+    outdoor_damper: damper,
+    heating_valve: heating_valve(readings, supply_target),
+    cooling_valve: if needs_chilled_water { cooling_valve(readings, supply_target) } else { 0 },
+  }
+
+  Plan { positions, supply_target, is_free_cooling }
+}
+
+// ## The rooms
+
+// Sets the fan, and each room's damper and reheat. The intake and the coils are left shut.
+fn serve_rooms(demands: PerRoom<Demand>) -> Positions {
+  Positions {
     fan: measures.scale(driver(demands)?.level else 0, from: least_fan),
     room_dampers: building.per_room(
       room => measures.scale(demands[Int(room)].level(), from: least_room_damper)
     ),
     reheat_valves: building.per_room(room => demands[Int(room)].heating),
   }
-
-  // With no air moving, the intake and both coils stay shut.
-  if now.fan == 0 { return Plan { positions, supply_target: usual_target } }
-
-  fresh_air = greatest(demands, demand => demand.fresh_air)
-  situation = Situation { outdoor, returning, fresh_air, damper: now.outdoor_damper, course }
-  supply_target = if cooling > 0 { steadiest_near(usual_target, situation) } else { usual_target }
-  choice = intake.choose(situation, supply_target)
-  positions.outdoor_damper = choice.damper
-  needs_chilled_water = cooling > 0 and not intake.suffices(situation, supply_target)
-
-  // The tolerance is left to `trim`. If it also shut a valve here, that would flick at its edge.
-  if mixed < supply_target {
-    positions.heating_valve = trim(now.heating_valve, shortfall: supply_target - heated_only)
-  } else if mixed > supply_target and needs_chilled_water {
-    positions.cooling_valve = trim(now.cooling_valve, shortfall: cooled_only - supply_target)
-  }
-
-  Plan { positions, supply_target, is_free_cooling: choice.is_free_cooling }
 }
 
 // The need that a room asks the most for, with a tie going to cooling, and then to heating.
@@ -182,25 +176,37 @@ fn greatest(demands: PerRoom<Demand>, part: fn(Demand) -> Percent) -> Percent {
   most
 }
 
+// ## The supply air
+
 // With no call for cooling, the supply is as warm as the air that comes back.
 fn supply_target_for(cooling: Percent, returning: Temperature) -> Temperature {
   neutral = max(returning, coldest_neutral_supply)
   neutral - (neutral - coldest_supply) * cooling / 100
 }
 
-// The supply target gives way by a tenth of a degree, if that keeps the intake on its course.
-fn steadiest_near(usual: Temperature, situation: Situation) -> Temperature {
-  claim usual - 1 <= result <= usual + 1
-
-  for target in [usual, usual + 1, usual - 1] {
-    choice = intake.choose(situation, target)
-    if situation.course.is_kept_by(choice, situation.damper) { return target }
+fn intake_situation(readings: Readings, wants_cooling: Bool) -> Situation {
+  Situation {
+    outdoor: readings.outdoor,
+    returning: readings.returning,
+    fresh_air: greatest(readings.demands, demand => demand.fresh_air),
+    wants_cooling,
+    damper: readings.positions.outdoor_damper,
+    course: readings.course,
   }
-
-  usual
 }
 
-// Nudges a coil's valve, given how much more the coil has to do.
+fn heating_valve(readings: Readings, supply_target: Temperature) -> Percent {
+  if readings.mixed >= supply_target { return 0 }
+  trim(readings.positions.heating_valve, shortfall: supply_target - readings.heated_only)
+}
+
+fn cooling_valve(readings: Readings, supply_target: Temperature) -> Percent {
+  if readings.mixed <= supply_target { return 0 }
+  trim(readings.positions.cooling_valve, shortfall: readings.cooled_only - supply_target)
+}
+
+// Nudges a coil's valve, given how much more the coil has to do. The tolerance applies only here.
+// If it also decided when a valve is shut, the valve would flick at its edge.
 fn trim(valve: Percent, shortfall: Int) -> Percent {
   if shortfall > supply_tolerance { return min(valve + 1, 100) }
   if shortfall < -supply_tolerance { return max(valve - 1, 0) }

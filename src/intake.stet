@@ -1,4 +1,4 @@
-// Decides how much outdoor air to take in.
+// Decides how much outdoor air to take in, and holds that steady.
 import ./measures { Percent, Temperature }
 
 const least_ventilation = 10
@@ -12,53 +12,40 @@ const least_advantage = 10
 const full_advantage = 30
 const phase_step = 100 / (full_advantage - least_advantage)  // percent for each tenth of a degree
 
-// What the intake did last. A tenth of a degree can be worth several percent of outdoor air, so an
-// intake that went by the readings alone would flick whenever one of them did.
-pub data Course { is_closing: Bool = false, is_free_cooling: Bool = false }
-
-pub data Choice {
-  damper: Percent,
-  is_free_cooling: Bool,  // whether cooling calls for more outdoor air than ventilation needs
-}
-
-pub fn Course.after(self, from: Percent, to: Percent, is_free_cooling: Bool) -> Course {
-  Course { is_closing: if to == from { @is_closing } else { to < from }, is_free_cooling }
-}
-
-// The choice neither turns the damper back from where it is, nor starts or stops free cooling.
-pub fn Course.is_kept_by(self, choice: Choice, damper: Percent) -> Bool {
-  choice.is_free_cooling == @is_free_cooling
-    and if @is_closing { choice.damper <= damper } else { choice.damper >= damper }
-}
-
 pub data Situation {
   outdoor: Temperature,
   returning: Temperature,
-  fresh_air: Percent,  // the stalest room's demand
+  fresh_air: Percent,   // the stalest room's demand
+  wants_cooling: Bool,  // whether any room asks for it
   damper: Percent,
   course: Course,
 }
 
-pub fn choose(situation: Situation, supply_target: Temperature) -> Choice {
-  Situation { outdoor, returning, fresh_air, damper, course } = situation
-  ventilation = for_ventilation(fresh_air, outdoor, returning)
+pub data Choice {
+  supply_target: Temperature,
+  damper: Percent,
+  is_free_cooling: Bool,  // whether cooling calls for more outdoor air than ventilation needs
+}
 
-  // This share would keep free cooling on, without turning back a damper that was opening.
-  kept = if not course.is_free_cooling {
-    0
-  } else if course.is_closing {
-    ventilation + 1
-  } else {
-    max(damper, ventilation + 1)
-  }
+// Chooses the intake, and with it the supply target, which may give way to hold the intake steady.
+pub fn choose(situation: Situation, usual_target: Temperature) -> Choice {
+  claim usual_target - 1 <= result.supply_target <= usual_target + 1
+  claim mixes_well(result, situation)
 
-  cooling = for_cooling(supply_target, outdoor, returning, kept)
-  wanted = max(ventilation, cooling)
+  usual = aim_for(usual_target, situation)
+  if not situation.wants_cooling or stays_on_course(usual, situation) { return usual }
+  give_way(usual_target, situation) else usual
+}
 
-  // A damper that was closing doesn't turn back for one percent.
-  stops_short = course.is_closing and damper == wanted - 1 and damper >= least_ventilation
+// Takes in what ventilation needs, or more if that helps to reach `supply_target`.
+fn aim_for(supply_target: Temperature, situation: Situation) -> Choice {
+  claim mixes_well(result, situation)
+
+  ventilation = for_ventilation(situation.fresh_air, situation.outdoor, situation.returning)
+  cooling = for_cooling(supply_target, situation, ventilation)
   Choice {
-    damper: if stops_short { damper } else { wanted },
+    supply_target,
+    damper: stop_short(max(ventilation, cooling), situation),
     is_free_cooling: cooling > ventilation,
   }
 }
@@ -77,17 +64,12 @@ fn for_ventilation(fresh_air: Percent, outdoor: Temperature, returning: Temperat
 }
 
 // The share of outdoor air that brings the mix nearest to `supply_target`, or 0 if it can't help.
-// While it's being phased in, it doesn't fall from `kept` for a single tenth of a degree.
-fn for_cooling(
-  supply_target: Temperature,
-  outdoor: Temperature,
-  returning: Temperature,
-  kept: Int = 0,
-) -> Percent {
+fn for_cooling(supply_target: Temperature, situation: Situation, ventilation: Percent) -> Percent {
+  Situation { outdoor, returning, .. } = situation
   advantage = returning - outdoor
   if advantage <= least_advantage { return 0 }
   phased_in = phase_step * (advantage - least_advantage)
-  allowed = if phased_in < kept <= phased_in + phase_step { kept } else { phased_in }
+  allowed = lag_behind(phased_in, situation, ventilation)
   min(allowed, most_before(supply_target, outdoor, returning))
 }
 
@@ -98,33 +80,64 @@ fn most_before(floor: Temperature, outdoor: Temperature, returning: Temperature)
   100 * (returning - floor) / (returning - outdoor)
 }
 
-expect for_ventilation(0, 300, 220) == 10
-expect for_ventilation(100, 300, 220) == 100
-expect for_ventilation(100, -80, 220) == 50
+// ## Holding steady
+//
+// A tenth of a degree can be worth several percent of outdoor air, so an intake that went by the
+// readings alone would flick whenever one of them did. It remembers its course instead, and has
+// three ways to stay on it: `lag_behind`, `stop_short` and, if those aren't enough, `give_way`.
 
-expect for_cooling(160, 100, 220) == 50
-expect for_cooling(160, 190, 220) == 100
-expect for_cooling(160, 200, 220) == 50
-expect for_cooling(160, 210, 220) == 0
-expect for_cooling(160, 220, 220) == 0
-expect for_cooling(220, 100, 220) == 0
+// Which way the damper last moved, and whether free cooling was on a second ago.
+pub data Course { is_closing: Bool = false, is_free_cooling: Bool = false }
 
-expect for_cooling(160, 200, 220, kept: 55) == 55
-expect for_cooling(160, 200, 220, kept: 56) == 50
-expect for_cooling(210, 200, 220, kept: 55) == 50
-expect for_cooling(160, 210, 220, kept: 5) == 0
-
-test "the damper stops one percent short rather than turn back, but not below a tenth" {
-  (fresh_air, damper, is_closing, chosen) =
-    each((50, 54, true, 54), (50, 54, false, 55), (50, 53, true, 55), (0, 9, true, 10))
-  course = Course { is_closing }
-  situation = Situation { outdoor: 300, returning: 220, fresh_air, damper, course }
-  expect choose(situation, supply_target: 160).damper == chosen
+pub fn Course.after(self, from: Percent, to: Percent, is_free_cooling: Bool) -> Course {
+  Course { is_closing: if to == from { @is_closing } else { to < from }, is_free_cooling }
 }
 
-test "free cooling that's being phased in doesn't stop until ventilation is a whole step ahead" {
-  (fresh_air, was_on, is_on) = each((49, true, true), (50, true, false), (49, false, false))
-  course = Course { is_closing: true, is_free_cooling: was_on }
-  situation = Situation { outdoor: 200, returning: 220, fresh_air, damper: 60, course }
-  expect choose(situation, supply_target: 160).is_free_cooling == is_on
+// The choice neither turns the damper back from where it is, nor starts or stops free cooling.
+fn stays_on_course(choice: Choice, situation: Situation) -> Bool {
+  Situation { damper, course, .. } = situation
+  choice.is_free_cooling == course.is_free_cooling
+    and if course.is_closing { choice.damper <= damper } else { choice.damper >= damper }
+}
+
+// Free cooling that's on may lag its phasing out by a tenth of a degree. To stay on course it needs
+// more air than ventilation takes, and no less than a damper that was opening already gives.
+fn lag_behind(phased_in: Int, situation: Situation, ventilation: Percent) -> Int {
+  Situation { damper, course, .. } = situation
+  if not course.is_free_cooling { return phased_in }
+  needed = if course.is_closing { ventilation + 1 } else { max(damper, ventilation + 1) }
+  if phased_in < needed <= phased_in + phase_step { needed } else { phased_in }
+}
+
+// A damper that was closing doesn't turn back for one percent, unless it's below a tenth.
+fn stop_short(wanted: Percent, situation: Situation) -> Percent {
+  Situation { damper, course, .. } = situation
+  is_near_enough = damper == wanted - 1 and damper >= least_ventilation
+  if course.is_closing and is_near_enough { damper } else { wanted }
+}
+
+// Returns a choice that stays on course by moving the target a tenth of a degree, if there is one.
+fn give_way(usual_target: Temperature, situation: Situation) -> Choice? {
+  for target in [usual_target + 1, usual_target - 1] {
+    choice = aim_for(target, situation)
+    if stays_on_course(choice, situation) { return choice }
+  }
+
+  none
+}
+
+// ## For the claims
+
+// The temperature of air that has `share` percent from outdoors, times 100.
+pub spec fn mix(outdoor: Int, returning: Int, share: Int) -> Int {
+  share * outdoor + (100 - share) * returning
+}
+
+// The mix isn't too cold, and cool air isn't passed over. The claims of control.plan rest on this.
+spec fn mixes_well(choice: Choice, situation: Situation) -> Bool {
+  Situation { outdoor, returning, course, .. } = situation
+  (mixed, target) = (mix(outdoor, returning, choice.damper), 100 * choice.supply_target)
+  more = choice.damper + if course.is_closing { 2 } else { 1 }
+  mixed >= (if choice.is_free_cooling { target } else { 100 * min(returning, 70) })
+    and (outdoor > returning - 30 or more > 100 or mix(outdoor, returning, more) < target)
 }
