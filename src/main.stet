@@ -11,8 +11,8 @@ import shared_state
 import tasks
 import ./outbox { Outbox }
 import ./pace { Speed }
-import ./protocol { Advance }
-import ./state { Delivery, Response, Shared }
+import ./protocol { Advance, Request }
+import ./state { Delivery, Shared }
 
 const host: Host = "127.0.0.1"
 const tick = 100ms
@@ -51,6 +51,9 @@ fn next_datagram(socket: net.Socket) -> tasks.Next<Datagram> {
   }
 }
 
+// If a datagram is lost, it's for the caller to ask again.
+fn send_to(socket: net.Socket, peer: net.Peer, text: Str) { _ = Udp.reply(socket, peer, text) }
+
 fn answer(socket: net.Socket, datagram: Datagram) {
   // A request that's refused commits nothing, even if the parser is what refuses it.
   claim if protocol.Request.refuse called { shared_state.change never returned _ }
@@ -59,27 +62,26 @@ fn answer(socket: net.Socket, datagram: Datagram) {
   claim before state.State.advance(_, stepped, _, _) { state.State.admit(_, stepped) returned _ }
 
   request = protocol.parse_request(datagram.bytes) else return
-  var deliveries = List<Delivery>()
-  reply = {
-    response = if request.advance() is some(advance) {
-      shared_state.read(Shared, state => state.admit(advance))
-      Response { answer: run_advance(socket, advance), deliveries: [] }
-    } else {
-      command = request.command()
-      shared_state.change(
-        Shared,
-        (state, _) => state.respond(command, datagram.sender, Clock.monotonic()),
-      )
-    }
-
-    deliveries = response.deliveries
-    request.accept(response.answer)
-  } catch refusal {
-    request.refuse(refusal)
+  perform(socket, request, datagram.sender) catch refusal {
+    send_to(socket, datagram.sender, request.refuse(refusal))
   }
+}
 
-  _ = Udp.reply(socket, datagram.sender, reply)  // If this is lost, the caller asks again.
-  send_reports(socket, deliveries)
+// Sends the reply and any reports, or fails with a refusal before it has sent anything.
+fn perform(socket: net.Socket, request: Request, caller: net.Peer) {
+  match request.action() {
+    :command(command) => {
+      response =
+        shared_state.change(Shared, (state, _) => state.respond(command, caller, Clock.monotonic()))
+      send_to(socket, caller, request.accept(response.answer))
+      send_reports(socket, response.deliveries)
+    }
+    :advance(advance) => {
+      shared_state.read(Shared, state => state.admit(advance))
+      ending = run_advance(socket, advance)
+      send_to(socket, caller, request.accept(ending))
+    }
+  }
 }
 
 // Sends the advance's reports as it goes, and returns what follows "ok" in its reply.
@@ -91,10 +93,10 @@ fn run_advance(socket: net.Socket, advance: Advance) -> Text {
     match shared_state.change(Shared, (state, _) => state.advance(advance, is_busy, now)) {
       :moved(deliveries) => for delivery in deliveries {
         full = outbox.add(delivery.watcher, protocol.report_lines(delivery.reports)) else continue
-        _ = Udp.reply(socket, delivery.watcher, full)
+        send_to(socket, delivery.watcher, full)
       }
       :stopped(time, stop) => {
-        for watcher, rest in outbox.finish() { _ = Udp.reply(socket, watcher, rest) }
+        for watcher, rest in outbox.finish() { send_to(socket, watcher, rest) }
         return protocol.ending(time, stop)
       }
     }
@@ -117,7 +119,7 @@ fn answer_requests(socket: net.Socket) -> Bool {
 // Each watcher gets one datagram, however many of its points have moved.
 fn send_reports(socket: net.Socket, deliveries: [Delivery]) {
   for delivery in deliveries {
-    _ = Udp.reply(socket, delivery.watcher, protocol.report_lines(delivery.reports))
+    send_to(socket, delivery.watcher, protocol.report_lines(delivery.reports))
   }
 }
 

@@ -13,6 +13,9 @@ const server_words: List<Text> = ["ok", "error", "report"]
 // A caller may put a number first, which the reply repeats as it was written.
 pub data Request { tag: Text?, words: List<Text> }
 
+// What a request asks for. A command is carried out at once, and an advance a second at a time.
+pub type Action = command(Command) | advance(Advance)
+
 pub type Command =
   | points
   | read(List<Point>)
@@ -26,7 +29,7 @@ pub type Command =
   | mark
   | rewind
 
-// Unlike a Command, this is carried out a second at a time. `time` is a reading of clock.seconds.
+// `time` is a reading of clock.seconds.
 pub data Advance { time: Int, until: Condition? = none }
 pub data Condition { point: Point, side: Side, value: Int }
 pub type Side = above | below
@@ -45,35 +48,29 @@ pub fn parse_request(datagram: [u8]) -> Request? {
   Request { tag, words }
 }
 
-// Returns none if the request doesn't have the words of an advance.
-pub fn Request.advance(self) -> Advance? fails Refusal {
+pub fn Request.action(self) -> Action fails Refusal {
   match @words {
-    ["advance", time] => Advance { time: parse_number(time) }
+    ["points"] => :command(:points)
+    ["read"] => :command(:read(points.all))
+    ["read", ..] => :command(:read(@words[1..].map(label => parse_point(label))))
+    ["set", label, value] => :command(:set(parse_point(label), parse_number(value)))
+    ["release", label] => :command(:release(parse_point(label)))
+    ["overrides"] => :command(:overrides)
+    ["watch", label, threshold] => :command(:watch(parse_point(label), parse_threshold(threshold)))
+    ["unwatch", label] => :command(:unwatch(parse_point(label)))
+    ["why"] => :command(:why)
+    ["reset", trip] => :command(:reset(parse_number(trip)))
+    ["mark"] => :command(:mark)
+    ["rewind"] => :command(:rewind)
+    ["advance", time] => :advance(Advance { time: parse_number(time) })
     ["advance", time, "until", label, word, value] => {
-      side = Side.from_name(word) else return none
-      Advance {
+      // `above` or `below` is one of the request's own words, so it's checked before any argument.
+      side = Side.from_name(word) else fail :bad_request
+      :advance(Advance {
         time: parse_number(time),
         until: Condition { point: parse_point(label), side, value: parse_number(value) },
-      }
+      })
     }
-    else => none
-  }
-}
-
-pub fn Request.command(self) -> Command fails Refusal {
-  match @words {
-    ["points"] => :points
-    ["read"] => :read(points.all)
-    ["read", ..] => :read(@words[1..].map(label => parse_point(label)))
-    ["set", label, value] => :set(parse_point(label), parse_number(value))
-    ["release", label] => :release(parse_point(label))
-    ["overrides"] => :overrides
-    ["watch", label, threshold] => :watch(parse_point(label), parse_threshold(threshold))
-    ["unwatch", label] => :unwatch(parse_point(label))
-    ["why"] => :why
-    ["reset", trip] => :reset(parse_number(trip))
-    ["mark"] => :mark
-    ["rewind"] => :rewind
     else => fail :bad_request
   }
 }

@@ -8,7 +8,7 @@ test "any number before a request is repeated by its reply, and changes nothing 
 ) {
   tag = written(first, rest)
   request = parse_request("{tag} reset 12") else panic("that's a request")
-  expect request.command() == :reset(12)
+  expect request.action() == :command(:reset(12))
   expect request.accept("") == "{tag} ok\n"
   expect request.refuse(:wrong_trip).starts_with("{tag} error wrong_trip ")
 }

@@ -7,7 +7,8 @@ fn running() -> State { State.new(1, Clock.monotonic()) }
 
 fn State.ask(edit self, request: Str, from: Int = 1) -> Text {
   parsed = protocol.parse_request(request) else panic("{request} is a request")
-  @respond(parsed.command(), caller(from), Clock.monotonic()).answer
+  :command(command) = parsed.action() else panic("{request} is a command")
+  @respond(command, caller(from), Clock.monotonic()).answer
 }
 
 fn State.tell(edit self, request: Str, from: Int = 1) { _ = @ask(request, from) }
