@@ -1,0 +1,78 @@
+// The terms that the state's claims are written in, and a proof. None of this runs in the server.
+// It says the rules apart from the code on purpose, so that one slip can't change both.
+part of state
+
+// ## Requests
+
+spec fn State.allows(self, command: Command, caller: net.Peer) -> Bool {
+  match command {
+    :points | :read(_) | :overrides | :unwatch(_) | :why => true
+    :set(point, value) => point.range() is some(range) and range.low <= value <= range.high
+    :release(point) => point.range() is not none
+    :watch(_, _) => @watchers.size() < 1000 or @watchers.has(caller)
+    :reset(number) =>
+      @unit.trip() is none or (@unit.trip() == number and @unit.value(:unit(:freeze_temp)) >= 70)
+    :mark => @unit.value(:unit(:clock_speed)) == 0
+    :rewind => @unit.value(:unit(:clock_speed)) == 0
+      and @marked is some(marked)
+      and (@unit.trip() is none or @unit.trip() == marked.value.trip())
+  }
+}
+
+// ## Advancing
+
+// The advance has an `until`, and its point reads strictly on that side of its value.
+spec fn State.has_reached(self, advance: Advance) -> Bool {
+  advance.until is some(until)
+    and (@unit.value(until.point) - until.value).sign() == if until.side is :above { 1 } else { -1 }
+}
+
+// A second in the building doesn't depend on the advance, the real time, the watches or the mark.
+pub proof fn a_second_is_the_same_in_any_advance(
+  one: State,
+  other: State,
+  advances: (Advance, Advance),
+  times: (MonotonicTime, MonotonicTime),
+) {
+  require identical(one.unit, other.unit)
+  claim if one.after(advances.0, times.0) is some(unit)
+      and other.after(advances.1, times.1) is some(again) {
+    identical(unit, again)
+  }
+}
+
+// For that proof: the building after the advance's next second, unless it stops first.
+fn State.after(self, advance: Advance, now: MonotonicTime) -> Unit? {
+  var next = copy self
+  if next.advance(advance, false, now) is :moved(_) { next.unit } else { none }
+}
+
+// ## Watches
+
+spec fn State.watch_on(self, caller: net.Peer, point: Point) -> Watch? {
+  (try @watchers.get(caller)).on(point)
+}
+
+spec fn State.owes(
+  self,
+  caller: net.Peer,
+  report: Report,
+  values: Values,
+  now: MonotonicTime,
+) -> Bool {
+  @watchers.get(caller) is some(watches) and watches.owes(report, values, now)
+}
+
+spec fn is_sent(deliveries: [Delivery], caller: net.Peer, report: Report) -> Bool {
+  any delivery in deliveries { delivery.watcher == caller and delivery.reports.has(report) }
+}
+
+// The deliveries hold just the reports that the callers' own watches owe them at these values.
+spec fn State.is_paid_by(self, deliveries: [Delivery], values: Values, now: MonotonicTime) -> Bool {
+  every caller: net.Peer {
+    every report: Report {
+      is_sent(deliveries, caller, report)
+        == (@watchers.keys().has(caller) and @owes(caller, report, values, now))
+    }
+  }
+}
