@@ -51,7 +51,10 @@ pub type Equipment {
   }
 
   // Only a reset ends a trip.
-  claim every method except [reset] { old @trip is none or @trip == old @trip }
+  claim every method except [reset] { trip_lasts(old @trip, @trip) }
+
+// If there was a trip before, the same one stands after.
+pub spec fn trip_lasts(before: Int?, after: Int?) -> Bool { before is none or after == before }
 
 pub fn Equipment.new() -> Equipment { Equipment {} }
 
@@ -103,7 +106,7 @@ pub fn Equipment.reset(edit self, trip: Int, coil: Temperature) fails Refusal {
 // their numbers, so that a late copy of one's reset still can't clear the next.
 pub fn Equipment.rewind(edit self, marked: Equipment) fails Refusal {
   require marked.trip_count <= @trip_count
-  claim succeeds == (old @trip is none or old @trip == marked.trip)
+  claim succeeds == trip_lasts(old @trip, marked.trip)
   claim if succeeds {
     @positions == marked.positions and @trip == marked.trip and @trip_count == old @trip_count
   } else {

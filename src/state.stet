@@ -4,6 +4,7 @@ part state_requests, state_clock, state_watchers, state_rules
 
 import net
 import shared_state { SharedState, Table, Visitor }
+import ./equipment { trip_lasts }
 import ./pace { Pace, Speed }
 import ./points { Point, Values }
 import ./protocol { Advance, Command, Condition, Stop }
@@ -26,6 +27,9 @@ pub type State {
 
   // The marked building is paused, so a rewind leaves the clock paused.
   claim if @marked is some(marked) { marked.value.speed() == 0 }
+
+  // Nothing but a request ends a trip. The two that are left out here claim which request may.
+  claim every method except [respond, carry_out] { trip_lasts(old @unit.trip(), @unit.trip()) }
 
 fn State.visit_tables(edit self, edit visitor: Visitor) { @watchers.visit(edit visitor) }
 

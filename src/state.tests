@@ -40,7 +40,7 @@ test "no refused request changes anything" {
 
   var state = with_most_watchers()
   for setting in ["outdoor.temp -400", "outdoor.damper 100"] { state.tell("set {setting}") }
-  while state.unit.trip() is none { state.run(1) }
+  while state.unit.trip() is none { state.unit.run(1) }
   before = state.summary()
 
   expect (state.ask(request, from: 1001) catch e { e.name }) == refusal.name
@@ -79,7 +79,7 @@ test "a watch on any point begins from what `read` gives, and reports what it gi
     expect state.ask("watch {point.label()} 1") == "{before[at]} number=1 at=28800"
   }
 
-  state.run(30)
+  state.unit.run(30)
   for at, point in points.all {
     after = state.ask("read {point.label()}")
     if after != before[at] { moved.push("report {after} number=2 at=28830\n") }
@@ -183,7 +183,7 @@ test "each caller hears just what its own watches owe it" (steps: List<Step>) {
       }
       :check_after(minutes) => {
         _ = tasks.sleep(1m * minutes)
-        state.run(minutes)
+        state.unit.run(minutes)
         clock += minutes
         expect state.heard() == due(edit model, people, clock, minutes)
       }

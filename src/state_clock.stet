@@ -11,19 +11,11 @@ pub fn State.keep_time(edit self, now: MonotonicTime) {
   claim if (old self).is_paused() { identical(@unit, old @unit) }
   claim identical(@watchers, old @watchers)
 
-  // Time ends no override, no trip and no mark.
+  // Time ends no override and no mark.
   claim identical(@marked, old @marked)
   claim identical(@unit.overrides, old @unit.overrides)
-  claim old @unit.trip() is none or @unit.trip() == old @unit.trip()
 
-  @run(@pace.take_due(@unit.speed(), now))
-}
-
-fn State.run(edit self, seconds: Int) {
-  // A freeze trip doesn't end with time.
-  claim old @unit.trip() is none or @unit.trip() == old @unit.trip()
-
-  @unit.run(seconds)
+  @unit.run(@pace.take_due(@unit.speed(), now))
 }
 
 // ## Advancing
@@ -68,15 +60,14 @@ pub fn State.advance(edit self, advance: Advance, is_busy: Bool, now: MonotonicT
   // After each second, every caller is sent just what it's owed.
   claim if result is :moved(deliveries) { (old self).is_paid_by(deliveries, @unit.values(), now) }
 
-  // It ends no mark, no trip and no override, so the clock stays paused.
+  // It ends no mark and no override, so the clock stays paused.
   claim identical(@marked, old @marked)
-  claim old @unit.trip() is none or @unit.trip() == old @unit.trip()
   claim identical(@unit.overrides, old @unit.overrides) and @unit.speed() == old @unit.speed()
 
   if advance.until is some(until) and @meets(until) { return :stopped(@time(), :until) }
   if @time() >= advance.time { return :stopped(@time(), :time) }
   if is_busy { return :stopped(@time(), :busy) }
-  @run(1)
+  @unit.run(1)
   :moved(@take_reports(now))
 }
 

@@ -19,15 +19,7 @@ pub fn State.respond(
     State.carry_out(_, command, caller, _) returned result.answer
   }
 
-  claim every point: Point {
-    @unit.overrides.get(point) == match command {
-      :set(named, value) if succeeds and named == point => value
-      :release(named) if named == point => none
-      :rewind if succeeds and old @marked is some(marked) => marked.value.overrides.get(point)
-      else => (old @unit).overrides.get(point)
-    }
-  }
-
+  claim @has_overrides_after(command, succeeds, before: old self)
   claim command is :mark or identical(@marked, old @marked)
 
   // A mark remembers the building, and changes nothing else and reports nothing.
@@ -48,9 +40,7 @@ pub fn State.respond(
 
   // The clock runs only if the speed changes. Neither that nor a rewind ends a trip.
   claim command is :rewind or @unit.speed() != old @unit.speed() or @time() == (old self).time()
-  claim old @unit.trip() is none
-    or @unit.trip() == old @unit.trip()
-    or (command is :reset(number) and old @unit.trip() == number)
+  claim trip_lasts(old @unit.trip(), @unit.trip()) or (old self).is_reset_by(command)
 
   // While paused, a write brings every caller just what it's owed, and a watch leaves nothing owed.
   claim if succeeds and command is :set(_, _) | :release(_) | :reset(_) | :rewind {
@@ -69,7 +59,7 @@ pub fn State.respond(
   answer = @carry_out(command, caller, now)
   if @unit.speed() != speed {
     // The old speed held until now, and none of its time is left to run at the new one.
-    @run(@pace.take_due(speed, now))
+    @unit.run(@pace.take_due(speed, now))
     @pace.drop_backlog()
   }
 
@@ -104,11 +94,8 @@ fn State.carry_out(edit self, command: Command, caller: net.Peer, now: Monotonic
 
   // Only a reset ends a trip. No request starts one, but a rewind can bring the marked one back.
   claim @unit.trip() == old @unit.trip()
-    or (command is :reset(number) and old @unit.trip() == number)
-    or (command is :rewind
-      and old @unit.trip() is none
-      and @marked is some(marked)
-      and @unit.trip() == marked.value.trip())
+    or (old self).is_reset_by(command)
+    or (command is :rewind and old @unit.trip() is none and @is_in_marked_trip())
 
   claim if fails { identical(self, old self) }
 
@@ -148,14 +135,7 @@ fn State.carry_out(edit self, command: Command, caller: net.Peer, now: Monotonic
   claim if command is :reset(_) and succeeds { @unit.trip() is none }
 
   // A request changes no override but the one that it names, unless it's a rewind.
-  claim every point: Point {
-    @unit.overrides.get(point) == match command {
-      :set(named, value) if succeeds and named == point => value
-      :release(named) if named == point => none
-      :rewind if succeeds and old @marked is some(marked) => marked.value.overrides.get(point)
-      else => (old @unit).overrides.get(point)
-    }
-  }
+  claim @has_overrides_after(command, succeeds, before: old self)
 
   match command {
     :points => points.all.map(protocol.description).join(" ")

@@ -19,6 +19,27 @@ spec fn State.allows(self, command: Command, caller: net.Peer) -> Bool {
   }
 }
 
+// A set or a release changes just the override that it names, and a rewind restores them all.
+spec fn State.has_overrides_after(self, command: Command, succeeded: Bool, before: State) -> Bool {
+  every point: Point {
+    @unit.overrides.get(point) == match command {
+      :set(named, value) if succeeded and named == point => value
+      :release(named) if named == point => none
+      :rewind if succeeded and before.marked is some(marked) => marked.value.overrides.get(point)
+      else => before.unit.overrides.get(point)
+    }
+  }
+}
+
+// The command is a reset that names the trip that stands.
+spec fn State.is_reset_by(self, command: Command) -> Bool {
+  command is :reset(number) and @unit.trip() == number
+}
+
+spec fn State.is_in_marked_trip(self) -> Bool {
+  @marked is some(marked) and @unit.trip() == marked.value.trip()
+}
+
 // ## Advancing
 
 // The advance has an `until`, and its point reads strictly on that side of its value.

@@ -5,7 +5,7 @@ import ./air { Air, Stages }
 import ./building { PerRoom, Room }
 import ./control { Driver, Plan, Readings }
 import ./ducts { Airflow }
-import ./equipment { Equipment, Positions }
+import ./equipment { Equipment, Positions, trip_lasts }
 import ./intake { Course }
 import ./measures { Percent, Temperature, thermometer, whole }
 import ./overrides { Overrides }
@@ -35,6 +35,9 @@ pub type Unit {
   // The sensor never reads 3 °C or less without a trip.
   claim @equipment.trip is not none or thermometer(@freeze_sensor) > 30
 
+  // Only a reset ends a trip.
+  claim every method except [reset] { trip_lasts(old @equipment.trip, @equipment.trip) }
+
 pub fn Unit.new(usual_speed: Speed = 1) -> Unit { Unit { usual_speed } }
 
 // ## Time
@@ -44,16 +47,13 @@ pub fn Unit.speed(self) -> Speed { Speed(@overrides.get(:unit(:clock_speed)) els
 pub fn Unit.run(edit self, seconds: Int) {
   claim @seconds == old @seconds + max(seconds, 0)
 
-  // Time ends neither an override nor a trip.
+  // Time ends no override.
   claim identical(@overrides, old @overrides)
-  claim old @trip() is none or @trip() == old @trip()
 
   for _ in 0..seconds { @step() }
 }
 
 fn Unit.step(edit self) {
-  claim old @trip() is none or @trip() == old @trip()
-
   // Whatever a caller has set moves toward that, and stays there, unless an interlock outranks it.
   claim every point: Point {
     if is_actuator(point) and @overrides.get(point) is some(wanted) and not @is_interlocked(point) {
@@ -105,7 +105,7 @@ fn Unit.step(edit self) {
 
 // Goes back to an earlier copy of itself, unless that would end a freeze trip.
 pub fn Unit.rewind(edit self, marked: Unit) {
-  claim succeeds == (old @trip() is none or old @trip() == marked.trip())
+  claim succeeds == trip_lasts(old @trip(), marked.trip())
   claim if succeeds { @is_back_at(marked) } else { identical(self, old self) }
 
   var equipment = @equipment
@@ -145,8 +145,7 @@ fn Unit.stages(self) -> Stages {
 }
 
 fn Unit.move_air(edit self) {
-  // Air moves no equipment, except by tripping the unit, and ends no trip.
-  claim old @trip() is none or @trip() == old @trip()
+  // Air moves no equipment, except by tripping the unit.
   claim @trip() is not none or identical(@equipment, old @equipment)
   claim @equipment.positions.room_dampers == old @equipment.positions.room_dampers
   claim @equipment.positions.reheat_valves == old @equipment.positions.reheat_valves
