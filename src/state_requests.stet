@@ -22,18 +22,12 @@ pub fn State.respond(
   claim @has_overrides_after(command, succeeds, before: old self)
   claim command is :mark or identical(@marked, old @marked)
 
-  // A mark remembers the building, and changes nothing else and reports nothing.
+  // A mark only remembers the building. A rewind goes back to it, where the clock is still paused.
   claim if command is :mark and succeeds {
-    @marked is some(marked)
-      and identical(marked.value, old @unit)
-      and identical(self, State { ..old self, marked: @marked })
-      and result.deliveries.is_empty()
+    @has_only_marked(old self) and result.deliveries.is_empty()
   }
 
-  // A rewind goes back to the mark, where the clock is still paused.
-  claim if command is :rewind and succeeds {
-    @marked is some(marked) and @unit.is_back_at(marked.value) and @is_paused()
-  }
+  claim if command is :rewind and succeeds { @is_back_at_mark() and @is_paused() }
 
   // While paused, no other request moves the clock, and nor does the one that starts it again.
   claim if (old self).is_paused() and command is not :rewind { @time() == (old self).time() }
@@ -43,17 +37,8 @@ pub fn State.respond(
   claim trip_lasts(old @unit.trip(), @unit.trip()) or (old self).is_reset_by(command)
 
   // While paused, a write brings every caller just what it's owed, and a watch leaves nothing owed.
-  claim if succeeds and command is :set(_, _) | :release(_) | :reset(_) | :rewind {
-    if (old self).is_paused() or @is_paused() {
-      (old self).is_paid_by(result.deliveries, @unit.values(), now)
-    } else {
-      result.deliveries.is_empty()
-    }
-  }
-
-  claim if succeeds and @is_paused() and command is :watch(_, _) {
-    every report: Report { not @owes(caller, report, @unit.values(), now) }
-  }
+  claim if succeeds and is_write(command) { @has_reported_write(result.deliveries, old self, now) }
+  claim if succeeds and @is_paused() and command is :watch(_, _) { @owes_nothing(caller, now) }
 
   speed = @unit.speed()
   answer = @carry_out(command, caller, now)
@@ -89,53 +74,16 @@ fn State.reports_after(
 
 // Returns what follows "ok" in the reply.
 fn State.carry_out(edit self, command: Command, caller: net.Peer, now: MonotonicTime) -> Text {
-  // No request frees a trip's number, so a late copy of a reset can't clear a later trip.
-  claim @unit.trip_count() == old @unit.trip_count()
-
-  // Only a reset ends a trip. No request starts one, but a rewind can bring the marked one back.
-  claim @unit.trip() == old @unit.trip()
-    or (old self).is_reset_by(command)
-    or (command is :rewind and old @unit.trip() is none and @is_in_marked_trip())
-
+  // A valid request is never refused, and one that's refused changes nothing.
+  claim succeeds == (old self).allows(command, caller)
   claim if fails { identical(self, old self) }
 
-  // A valid request is never refused.
-  claim succeeds == (old self).allows(command, caller)
-
-  // Asking, watching and marking leave the simulation alone, and only watching touches a watch.
-  claim command is :set(_, _) | :release(_) | :reset(_) | :rewind or identical(@unit, old @unit)
-  claim command is :watch(_, _) | :unwatch(_) or identical(@watchers, old @watchers)
-
-  // A request changes no other caller's watches.
-  claim every other: net.Peer {
-    other == caller or identical(@watchers.get(other), (old @watchers).get(other))
-  }
-
-  // Reading a point and asking why answer with what the unit shows.
-  claim if command is :read([point]) and succeeds {
-    result == protocol.reading(point, @unit.value(point))
-  }
-
-  claim if command is :why and succeeds { result == protocol.explanation(@unit.effort()) }
-
-  // A mark and a rewind answer with the marked time.
-  claim if command is :mark | :rewind and succeeds {
-    @marked is some(marked)
-      and result == protocol.reading(points.clock, marked.value.value(points.clock))
-  }
-
-  // A watch, its end or a reset that's answered has taken effect.
-  claim if command is :watch(point, threshold) and succeeds {
-    @watch_on(caller, point) is some(kept)
-      and kept.threshold == threshold
-      and result == protocol.numbered_reading(kept.last)
-  }
-
-  claim if command is :unwatch(point) { @watch_on(caller, point) is none }
-  claim if command is :reset(_) and succeeds { @unit.trip() is none }
-
-  // A request changes no override but the one that it names, unless it's a rewind.
+  // It does what it's asked and nothing else, and answers with what the state then shows.
+  claim if succeeds { @bears_out(result, command, caller) }
   claim @has_overrides_after(command, succeeds, before: old self)
+  claim @has_trip_after(command, before: old self)
+  claim @has_left_the_rest(command, caller, before: old self)
+  claim command is :rewind or @time() == (old self).time()
 
   match command {
     :points => points.all.map(protocol.description).join(" ")

@@ -19,6 +19,36 @@ spec fn State.allows(self, command: Command, caller: net.Peer) -> Bool {
   }
 }
 
+// The request may change the simulation. Asking, watching and marking don't.
+spec fn is_write(command: Command) -> Bool {
+  command is :set(_, _) | :release(_) | :reset(_) | :rewind
+}
+
+// The answer is what the state shows, and a watch, its end or a reset has taken effect.
+spec fn State.bears_out(self, answer: Text, command: Command, caller: net.Peer) -> Bool {
+  match command {
+    :read([point]) => answer == protocol.reading(point, @unit.value(point))
+    :why => answer == protocol.explanation(@unit.effort())
+    :mark | :rewind => @marked is some(marked)
+      and answer == protocol.reading(points.clock, marked.value.value(points.clock))
+    :watch(point, threshold) => @watch_on(caller, point) is some(kept)
+      and kept.threshold == threshold
+      and answer == protocol.numbered_reading(kept.last)
+    :unwatch(point) => @watch_on(caller, point) is none
+    :reset(_) => @unit.trip() is none
+    :points | :read(_) | :set(_, _) | :release(_) | :overrides => true
+  }
+}
+
+// Only a write touches the simulation. Only watching touches a watch, and then just the caller's.
+spec fn State.has_left_the_rest(self, command: Command, caller: net.Peer, before: State) -> Bool {
+  (is_write(command) or identical(@unit, before.unit))
+    and (command is :watch(_, _) | :unwatch(_) or identical(@watchers, before.watchers))
+    and every other: net.Peer {
+      other == caller or identical(@watchers.get(other), before.watchers.get(other))
+    }
+}
+
 // A set or a release changes just the override that it names, and a rewind restores them all.
 spec fn State.has_overrides_after(self, command: Command, succeeded: Bool, before: State) -> Bool {
   every point: Point {
@@ -36,8 +66,28 @@ spec fn State.is_reset_by(self, command: Command) -> Bool {
   command is :reset(number) and @unit.trip() == number
 }
 
-spec fn State.is_in_marked_trip(self) -> Bool {
-  @marked is some(marked) and @unit.trip() == marked.value.trip()
+// Only a reset ends a trip. No request starts one, but a rewind can bring the marked one back. And
+// none frees a trip's number, so a late copy of a reset can't clear a later trip.
+spec fn State.has_trip_after(self, command: Command, before: State) -> Bool {
+  is_brought_back = command is :rewind
+    and before.unit.trip() is none
+    and @marked is some(marked)
+    and @unit.trip() == marked.value.trip()
+  (@unit.trip() == before.unit.trip() or before.is_reset_by(command) or is_brought_back)
+    and @unit.trip_count() == before.unit.trip_count()
+}
+
+// ## The mark
+
+// The mark holds the building as it was, and nothing else has changed.
+spec fn State.has_only_marked(self, before: State) -> Bool {
+  @marked is some(marked)
+    and identical(marked.value, before.unit)
+    and identical(self, State { ..before, marked: @marked })
+}
+
+spec fn State.is_back_at_mark(self) -> Bool {
+  @marked is some(marked) and @unit.is_back_at(marked.value)
 }
 
 // ## Advancing
@@ -96,4 +146,22 @@ spec fn State.is_paid_by(self, deliveries: [Delivery], values: Values, now: Mono
         == (@watchers.keys().has(caller) and @owes(caller, report, values, now))
     }
   }
+}
+
+// A write's reports follow it at once if the clock was paused before or after it, and else wait.
+spec fn State.has_reported_write(
+  self,
+  deliveries: [Delivery],
+  before: State,
+  now: MonotonicTime,
+) -> Bool {
+  if before.is_paused() or @is_paused() {
+    before.is_paid_by(deliveries, @unit.values(), now)
+  } else {
+    deliveries.is_empty()
+  }
+}
+
+spec fn State.owes_nothing(self, caller: net.Peer, now: MonotonicTime) -> Bool {
+  every report: Report { not @owes(caller, report, @unit.values(), now) }
 }
