@@ -30,13 +30,7 @@ pub fn Coil.pass(self, air: Air, valve: Percent, flow: F64) -> Air {
 }
 
 // The air at each stage of the unit, in order.
-pub data Stages {
-  returning: Air,
-  mixed: Air,
-  heated: Air,
-  supply: Air,
-  cooled_only: Air,  // what the supply would be if the heating coil were shut
-}
+pub data Stages { returning: Air, mixed: Air, heated: Air, supply: Air }
 
 pub fn through_unit(
   rooms: PerRoom<Air>,
@@ -44,19 +38,20 @@ pub fn through_unit(
   positions: Positions,
   airflow: Airflow,
 ) -> Stages {
-  flow = airflow.total()
   returning = blend(rooms, return_shares(positions, airflow))
 
   fresh = measures.fraction(positions.outdoor_damper)
   mixed = blend([outdoor, returning], [fresh, 1.0 - fresh])
-  heated = heating_coil.pass(mixed, positions.heating_valve, flow)
-  Stages {
-    returning,
-    mixed,
-    heated,
-    supply: cooling_coil.pass(heated, positions.cooling_valve, flow),
-    cooled_only: cooling_coil.pass(mixed, positions.cooling_valve, flow),
-  }
+  heated = heat(mixed, positions, airflow)
+  Stages { returning, mixed, heated, supply: cool(heated, positions, airflow) }
+}
+
+pub fn heat(air: Air, positions: Positions, airflow: Airflow) -> Air {
+  heating_coil.pass(air, positions.heating_valve, airflow.total())
+}
+
+pub fn cool(air: Air, positions: Positions, airflow: Airflow) -> Air {
+  cooling_coil.pass(air, positions.cooling_valve, airflow.total())
 }
 
 // How much of each room's air is in the return duct. With no flow, it holds a little from each room

@@ -43,8 +43,9 @@ fn pressure_at(fan: Percent, total: F64) -> F64 {
     if fan == 0 { result == 0.0 } else { 1e-4 <= result <= 1000.0 }
   }
 
-  slack = shutoff_pressure * (total / free_flow).powi(2)
-  shutoff_pressure * measures.fraction(fan).powi(2) / (1.0 + slack)
+  // The more the ducts conduct, the further the pressure droops below what the fan could give.
+  droop = shutoff_pressure * (total / free_flow).powi(2)
+  shutoff_pressure * measures.fraction(fan).powi(2) / (1.0 + droop)
 }
 
 fn conductances_at(dampers: PerRoom<Percent>) -> PerRoom<F64> {

@@ -82,23 +82,23 @@ pub fn Equipment.move_toward(edit self, wanted: Positions) {
   @positions = if @trip is none { moved } else { protected(moved) }
 }
 
-pub fn Equipment.sense_freezing(edit self, coil: Temperature) {
-  claim (@trip is not none) == (old @trip is not none or coil <= 30)
+pub fn Equipment.sense_freezing(edit self, freeze_temp: Temperature) {
+  claim (@trip is not none) == (old @trip is not none or freeze_temp <= 30)
 
-  if @trip is not none or coil > trip_temperature { return }
+  if @trip is not none or freeze_temp > trip_temperature { return }
   @trip_count += 1
   @trip = @trip_count
   @positions = protected(@positions)
 }
 
 // With no trip this does nothing, so a caller whose reply was lost can ask again.
-pub fn Equipment.reset(edit self, trip: Int, coil: Temperature) fails Refusal {
-  claim succeeds == (old @trip is none or (old @trip == trip and coil >= 70))
+pub fn Equipment.reset(edit self, trip: Int, freeze_temp: Temperature) fails Refusal {
+  claim succeeds == (old @trip is none or (old @trip == trip and freeze_temp >= 70))
   claim if succeeds { @trip is none } else { identical(self, old self) }
 
   current = @trip else return
   if trip != current { fail :wrong_trip }
-  if coil < reset_temperature { fail :still_cold }
+  if freeze_temp < reset_temperature { fail :still_cold }
   @trip = none
 }
 

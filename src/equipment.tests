@@ -27,9 +27,9 @@ test "a trip can't be reset until the coil has warmed, or by an earlier trip's n
   equipment.sense_freezing(31)
   expect equipment.trip is none
   equipment.sense_freezing(30)
-  expect equipment.reset(1, coil: 69) fails :still_cold
-  equipment.reset(1, coil: 70)
+  expect equipment.reset(1, freeze_temp: 69) fails :still_cold
+  equipment.reset(1, freeze_temp: 70)
   equipment.sense_freezing(-50)
-  expect equipment.reset(1, coil: 200) fails :wrong_trip
+  expect equipment.reset(1, freeze_temp: 200) fails :wrong_trip
   expect equipment.trip == 2
 }

@@ -12,7 +12,7 @@ const fade_band = 0.45
 // A demand stays put within a band this many percent wide, or a room that needs something between
 // two whole numbers would flick between them. A tenth of a degree is worth 3, so a new target is
 // still answered at once.
-const slack = 2.0
+const demand_band = 2.0
 
 // Seconds for the integral to lose two thirds of what the fade holds back. If it went at once, a
 // room that still needs most of it would overshoot.
@@ -56,11 +56,11 @@ pub fn Thermostat.demand(self, air: Air, targets: Targets) -> Demand {
   output = gain * error + @integral
   staleness = 100.0 * (1.0 - (F64(targets.co2_limit) - air.co2) / co2_band)
 
-  // The slack never takes a demand past the fade, nor keeps a stale room short of fresh air.
+  // The band never takes a demand past the fade, nor keeps a stale room short of fresh air.
   Demand {
-    cooling: hold(@asked.cooling, most: faded(output + slack / 2.0, error)),
-    heating: hold(@asked.heating, most: -faded(output - slack / 2.0, error)),
-    fresh_air: hold(@asked.fresh_air, most: staleness + slack),
+    cooling: hold(@asked.cooling, most: faded(output + demand_band / 2.0, error)),
+    heating: hold(@asked.heating, most: -faded(output - demand_band / 2.0, error)),
+    fresh_air: hold(@asked.fresh_air, most: staleness + demand_band),
   }
 }
 
@@ -110,9 +110,9 @@ fn faded(output: F64, error: F64) -> F64 {
   min(max(output, -most_heating), most_cooling)
 }
 
-// Moves a demand no further than it takes to be from `most - slack` to `most`.
+// Moves a demand no further than it takes to be from `most - demand_band` to `most`.
 fn hold(asked: Percent, most: F64) -> Percent {
-  min(max(asked, saturate(most - slack)), saturate(most))
+  min(max(asked, saturate(most - demand_band)), saturate(most))
 }
 
 fn saturate(output: F64) -> Percent {

@@ -139,9 +139,12 @@ fn Unit.airflow(self) -> Airflow {
   ducts.divide(@equipment.positions.fan, @equipment.positions.room_dampers)
 }
 
-fn Unit.stages(self) -> Stages {
+fn Unit.stages(self) -> Stages { @stages_at(@airflow()) }
+
+// For a caller that needs the airflow too, so that it's worked out only once.
+fn Unit.stages_at(self, airflow: Airflow) -> Stages {
   rooms = building.per_room(room => @spaces[Int(room)].air)
-  air.through_unit(rooms, @outdoor_air(), @equipment.positions, @airflow())
+  air.through_unit(rooms, @outdoor_air(), @equipment.positions, airflow)
 }
 
 fn Unit.move_air(edit self) {
@@ -150,7 +153,8 @@ fn Unit.move_air(edit self) {
   claim @equipment.positions.room_dampers == old @equipment.positions.room_dampers
   claim @equipment.positions.reheat_valves == old @equipment.positions.reheat_valves
 
-  (outdoor, stages, airflow) = (@outdoor_air(), @stages(), @airflow())
+  (outdoor, airflow) = (@outdoor_air(), @airflow())
+  stages = @stages_at(airflow)
   for at, room in Room.all {
     influences = Influences {
       outdoor,
@@ -195,14 +199,15 @@ fn Unit.readings(self) -> Readings {
   claim result.positions.fan == @shows(:fan_speed)
   claim every room: Room { result.demands[Int(room)] == @demand(room) }
 
-  stages = @stages()
+  (positions, airflow) = (@equipment.positions, @airflow())
+  stages = @stages_at(airflow)
   Readings {
     outdoor: @outdoor_temperature(),
     returning: thermometer(stages.returning.temperature),
     mixed: thermometer(stages.mixed.temperature),
-    heated_only: thermometer(stages.heated.temperature),
-    cooled_only: thermometer(stages.cooled_only.temperature),
-    positions: @equipment.positions,
+    heated_only: thermometer(air.heat(stages.mixed, positions, airflow).temperature),
+    cooled_only: thermometer(air.cool(stages.mixed, positions, airflow).temperature),
+    positions,
     course: @course,
     demands: building.per_room(room => @demand(room)),
   }

@@ -164,13 +164,9 @@ pub proof fn neither_coil_answers_the_other(unit: Unit, other: Unit) {
   }
 
   // The air that each coil goes by is the same in both, and so are the readings of it.
+  prove identical(unit.airflow(), other.airflow())
   prove if unit.stages() returns ours and other.stages() returns theirs {
-    identical(ours.returning, theirs.returning)
-      and identical(ours.mixed, theirs.mixed)
-      and (unit.shows(:heating_valve) != other.shows(:heating_valve)
-        or identical(ours.heated, theirs.heated))
-      and (unit.shows(:cooling_valve) != other.shows(:cooling_valve)
-        or identical(ours.cooled_only, theirs.cooled_only))
+    identical(ours.returning, theirs.returning) and identical(ours.mixed, theirs.mixed)
   }
 
   prove if unit.readings() returns ours and other.readings() returns theirs {
