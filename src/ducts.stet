@@ -15,6 +15,10 @@ const free_flow = 1500.0        // L/s, with no resistance
 const design_pressure = 250.0  // Pa, at which an open duct passes its room's design flow
 const damper_authority = 0.7   // how much of an open duct's resistance is in its damper
 
+// Only proofs use this. `conductance` claims at most 100 for each of the five rooms, and the extra
+// 1 allows for rounding in their sum.
+const total_conductance_bound = 501.0
+
 pub data Airflow {
   pressure: F64,        // Pa
   rooms: PerRoom<F64>,  // L/s
@@ -30,7 +34,7 @@ pub fn divide(fan: Percent, dampers: PerRoom<Percent>) -> Airflow {
   }
 
   conductances = conductances_at(dampers)
-  prove 0.0 <= conductances.sum() <= 501.0
+  prove 0.0 <= conductances.sum() <= total_conductance_bound
   pressure = pressure_at(fan, conductances.sum())
   Airflow { pressure, rooms: building.per_room(room => conductances[Int(room)] * pressure.sqrt()) }
 }
@@ -39,7 +43,7 @@ pub fn divide(fan: Percent, dampers: PerRoom<Percent>) -> Airflow {
 //   pressure = shutoff_pressure * (speed² - (flow / free_flow)²)
 //   flow = total conductance * √pressure
 fn pressure_at(fan: Percent, total: F64) -> F64 {
-  claim if 0.0 <= total <= 501.0 {
+  claim if 0.0 <= total <= total_conductance_bound {
     if fan == 0 { result == 0.0 } else { 1e-4 <= result <= 1000.0 }
   }
 

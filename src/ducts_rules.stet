@@ -16,7 +16,7 @@ pub proof fn opening_takes_air_from_others(
 
   (narrow, wide) = (conductances_at(before).sum(), conductances_at(after).sum())
   wider_conducts_more(opened, before[Int(opened)], after[Int(opened)])
-  prove 0.01 <= narrow <= 501.0 and wide <= 501.0
+  prove 0.01 <= narrow <= total_conductance_bound and wide <= total_conductance_bound
   prove every room: Room {
     0.0 <= conductances_at(before)[Int(room)] <= conductances_at(after)[Int(room)] <= 100.0
   } by {
@@ -49,7 +49,9 @@ proof fn total_grows(narrow: PerRoom<F64>, wide: PerRoom<F64>, opened: Room) {
 }
 
 proof fn pressure_falls(fan: Percent, narrow: F64, wide: F64) {
-  require fan > 0, 0.01 <= narrow <= 501.0, narrow + 0.009 <= wide <= 501.0
+  require fan > 0,
+    0.01 <= narrow <= total_conductance_bound,
+    narrow + 0.009 <= wide <= total_conductance_bound
   claim pressure_at(fan, wide) <= pressure_at(fan, narrow) * (1.0 - 1e-10)
 }
 

@@ -76,6 +76,8 @@ pub fn Thermostat.step(edit self, air: Air, targets: Targets) {
 }
 
 fn degrees_above_target(air: Air, targets: Targets) -> F64 {
+  // A room that reads half a degree from its target is at least 0.45 from it, since a reading is
+  // rounded to a tenth. 0.449 leaves a margin for the rounding of floats.
   claim if measures.thermometer(air.temperature) returns reading {
     (reading - targets.temperature > -5 or result <= -0.449)
       and (reading - targets.temperature < 5 or result >= 0.449)
@@ -83,17 +85,12 @@ fn degrees_above_target(air: Air, targets: Targets) -> F64 {
 
   error = air.temperature - measures.celsius(targets.temperature)
   spec target = targets.temperature
+
+  // The claim compares whole tenths, and `error` is a float. The prover needs the same comparison
+  // in floats to get from one to the other.
   prove if measures.thermometer(air.temperature) returns reading {
     (reading - target > -5 or F64(reading) <= F64(target) - 5.0)
       and (reading - target < 5 or F64(reading) >= F64(target) + 5.0)
-  }
-
-  prove if measures.thermometer(air.temperature) returns reading {
-    if F64(reading) <= F64(target) - 5.0 { error <= -0.449 }
-  }
-
-  prove if measures.thermometer(air.temperature) returns reading {
-    if F64(reading) >= F64(target) + 5.0 { error >= 0.449 }
   }
 
   error
@@ -102,6 +99,8 @@ fn degrees_above_target(air: Air, targets: Targets) -> F64 {
 // The most cooling that a room may ask for falls from all of it at its target to none at
 // `fade_band` below, and so does heating above. A sudden cutoff would make it flick on and off.
 fn faded(output: F64, error: F64) -> F64 {
+  // At the 0.449 that `degrees_above_target` promises, the fade leaves 0.22 percent, which is under
+  // the 0.4 that `saturate` takes to 0. Written with `not`, these hold of a NaN too.
   claim if error <= -0.449 { not (result >= 0.4) }
   claim if error >= 0.449 { not (result <= -0.4) }
 
@@ -116,6 +115,8 @@ fn hold(asked: Percent, most: F64) -> Percent {
 }
 
 fn saturate(output: F64) -> Percent {
+  // Rounding goes to 100 from 99.5 and to 0 below 0.5, and these keep a tenth clear of both edges.
+  // 99.6 also covers a room that reads its CO₂ limit but is a ppm short, and so needs 99.67.
   claim if 99.6 <= output <= 1e9 { result == 100 }
   claim output >= 0.4 or result == 0
 
