@@ -1,5 +1,5 @@
 // The whole simulation, which moves on a second at a time.
-part unit_rules
+part unit_air, unit_control, unit_rules
 
 import ./air { Air, Stages }
 import ./building { PerRoom, Room }
@@ -111,135 +111,6 @@ pub fn Unit.rewind(edit self, marked: Unit) {
   var equipment = @equipment
   equipment.rewind(marked.equipment)
   self = Unit { ..marked, equipment }
-}
-
-// ## Freeze protection
-
-pub fn Unit.trip(self) -> Int? { @equipment.trip }
-
-pub fn Unit.reset(edit self, trip: Int) {
-  // It takes the number that a caller reads in freeze.trip, once freeze.temp reads 7 °C.
-  claim succeeds
-    == (old @value(:unit(:freeze_trip)) == 0
-      or (old @value(:unit(:freeze_trip)) == trip and old @value(:unit(:freeze_temp)) >= 70))
-  claim if succeeds { @value(:unit(:freeze_trip)) == 0 } else { identical(self, old self) }
-
-  @equipment.reset(trip, thermometer(@freeze_sensor))
-}
-
-// The sensor comes before the cooling coil, whose water would warm the air that's freezing it.
-fn Unit.sense_freezing(edit self, stages: Stages) {
-  @freeze_sensor += (stages.heated.temperature - @freeze_sensor) / freeze_sensor_lag
-  @equipment.sense_freezing(thermometer(@freeze_sensor))
-}
-
-// ## Air
-
-fn Unit.airflow(self) -> Airflow {
-  ducts.divide(@equipment.positions.fan, @equipment.positions.room_dampers)
-}
-
-fn Unit.stages(self) -> Stages { @stages_at(@airflow()) }
-
-// For a caller that needs the airflow too, so that it's worked out only once.
-fn Unit.stages_at(self, airflow: Airflow) -> Stages {
-  rooms = building.per_room(room => @spaces[Int(room)].air)
-  air.through_unit(rooms, @outdoor_air(), @equipment.positions, airflow)
-}
-
-fn Unit.move_air(edit self) {
-  // Air moves no equipment, except by tripping the unit.
-  claim @trip() is not none or identical(@equipment, old @equipment)
-  claim @equipment.positions.room_dampers == old @equipment.positions.room_dampers
-  claim @equipment.positions.reheat_valves == old @equipment.positions.reheat_valves
-
-  (outdoor, airflow) = (@outdoor_air(), @airflow())
-  stages = @stages_at(airflow)
-  for at, room in Room.all {
-    influences = Influences {
-      outdoor,
-      sun: weather.sun(room, @hour()),
-      people: @people(room),
-      supply: stages.supply,
-      flow: airflow.rooms[at],
-      reheat_valve: @equipment.positions.reheat_valves[at],
-    }
-
-    @spaces[at].step(room, influences)
-  }
-
-  @sense_freezing(stages)
-}
-
-// ## Control
-
-fn Unit.targets(self, room: Room) -> Targets {
-  usual = Targets {}
-  Targets {
-    temperature: Temperature(@overrides.get(:room(room, :target)) else usual.temperature),
-    co2_limit: @overrides.get(:room(room, :co2_limit)) else usual.co2_limit,
-  }
-}
-
-// No air can reach the room, and none will until a caller says so.
-fn Unit.is_shut_off(self, room: Room) -> Bool {
-  @equipment.positions.room_dampers[Int(room)] == 0 and @overrides.get(:room(room, :damper)) == 0
-}
-
-fn Unit.demand(self, room: Room) -> Demand {
-  if @is_shut_off(room) { return Demand {} }
-  @thermostats[Int(room)].demand(@spaces[Int(room)].air, @targets(room))
-}
-
-fn Unit.readings(self) -> Readings {
-  // The unit goes by the values that a caller reads.
-  claim result.outdoor == @shows(:outdoor_temp)
-  claim result.returning == @shows(:return_temp)
-  claim result.mixed == @shows(:mixed_temp)
-  claim result.positions.fan == @shows(:fan_speed)
-  claim every room: Room { result.demands[Int(room)] == @demand(room) }
-
-  (positions, airflow) = (@equipment.positions, @airflow())
-  stages = @stages_at(airflow)
-  Readings {
-    outdoor: @outdoor_temperature(),
-    returning: thermometer(stages.returning.temperature),
-    mixed: thermometer(stages.mixed.temperature),
-    heated_only: thermometer(air.heat(stages.mixed, positions, airflow).temperature),
-    cooled_only: thermometer(air.cool(stages.mixed, positions, airflow).temperature),
-    positions,
-    course: @course,
-    demands: building.per_room(room => @demand(room)),
-  }
-}
-
-fn Unit.plan(self) -> Plan { control.plan(@readings()) }
-
-pub fn Unit.effort(self) -> Effort {
-  claim @explains(result)
-
-  if @trip() is not none { return :freeze_trip }
-  if @equipment.positions.fan == 0 { return :fan_stopped }
-  :driven_by(control.driver(@readings().demands) else return :satisfied)
-}
-
-fn Unit.with_overrides(self, planned: Positions) -> Positions {
-  Positions {
-    fan: @position(:unit(:fan_speed), planned.fan),
-    outdoor_damper: @position(:unit(:outdoor_damper), planned.outdoor_damper),
-    heating_valve: @position(:unit(:heating_valve), planned.heating_valve),
-    cooling_valve: @position(:unit(:cooling_valve), planned.cooling_valve),
-    room_dampers: building.per_room(
-      room => @position(:room(room, :damper), planned.room_dampers[Int(room)])
-    ),
-    reheat_valves: building.per_room(
-      room => @position(:room(room, :reheat), planned.reheat_valves[Int(room)])
-    ),
-  }
-}
-
-fn Unit.position(self, point: Point, planned: Percent) -> Percent {
-  Percent(@overrides.get(point) else planned)
 }
 
 // ## Weather and people
