@@ -57,10 +57,8 @@ test "left alone, the unit keeps every room comfortable through a day of any sea
   var unit = unit_with([("outdoor.mean", each(-50, 50, 140, 240))])
   for _ in 0..24 * 12 {
     unit.run_minutes(5)
-    for room in Room.all {
-      expect (unit.get("{room.name}.temp") - 220).abs() <= 20
-      expect unit.get("{room.name}.co2") <= 1100
-    }
+    for temp in unit.get_each("temp") { expect (temp - 220).abs() <= 20 }
+    for co2 in unit.get_each("co2") { expect co2 <= 1100 }
   }
 }
 
@@ -128,7 +126,7 @@ test "outdoor air is given up as soon as it's no cooler than the building" {
 
 test "cool outdoor air isn't chosen when every room wants heat" {
   var unit = unit_with([("outdoor.temp", 100)])
-  for room in Room.all { unit.set("{room.name}.target", 280) }
+  unit.set_each("target", 280)
   unit.run_minutes(5)
   expect unit.get("outdoor.free_cooling") == 0 and unit.get("outdoor.damper") == 10
 }
@@ -161,7 +159,7 @@ test "a trip holds through days of warm weather, and the rooms recover after a r
   unit.reset(1)
   unit.run_minutes(5 * 60)
   expect unit.get("freeze.trip") == 0
-  for room in Room.all { expect (unit.get("{room.name}.temp") - 220).abs() <= 10 }
+  for temp in unit.get_each("temp") { expect (temp - 220).abs() <= 10 }
 }
 
 test "a starved room drives the fan to full speed, until it gets its air back" {
@@ -325,7 +323,7 @@ test "setting or releasing one point leaves the other overrides alone" {
 test "a room's CO₂ limit decides how stale it gets" {
   limit = each(750, 1200, 1600, 2000)
   var unit = unit_with([("outdoor.temp", 300), ("office.people", 40)])
-  for room in Room.all { unit.set("{room.name}.co2_limit", 2000) }
+  unit.set_each("co2_limit", 2000)
   unit.set("office.co2_limit", limit)
   unit.run_minutes(120)
   expect limit - 300 < unit.get("office.co2") <= limit
@@ -390,7 +388,7 @@ test "a stopped fan shuts the intake and the coil that was working, until it run
     }
   }
 
-  unit.overrides.release(:unit(:fan_speed))
+  unit.release("fan.speed")
   unit.run_minutes(3)
   expect unit.get("freeze.trip") == 0 and unit.get("outdoor.damper") > 10 and unit.get(coil) > 0
 }
@@ -477,12 +475,12 @@ test "a room's demand is what `why` gives for it, whichever need that's for" {
 test "with nothing asked of it, the fan runs at 30% and the dampers are 20% open" {
   var unit = Unit.new()
   for _ in 0..30 {
-    for room in Room.all { unit.set("{room.name}.target", unit.get("{room.name}.temp")) }
+    unit.set_rooms("target", unit.get_each("temp"))
     unit.run(1)
   }
 
   expect unit.get("fan.speed") == 30
-  expect Room.all.map(room => unit.get("{room.name}.damper")).min() == 20
+  expect unit.get_each("damper").min() == 20
 }
 
 // ## Rooms that are shut off
@@ -694,7 +692,7 @@ test "rooms that are left half a degree from their targets settle without flicki
 
 test "a room half a degree warm that needs under a percent of heat doesn't flick" {
   var unit = unit_with([("outdoor.temp", -122), ("corner.people", 15)]), starts = 0
-  for at, target in [200, 202, 201, 201, 203] { unit.set("{Room.all[at].name}.target", target) }
+  unit.set_rooms("target", [200, 202, 201, 201, 203])
   unit.run_minutes(10 * 60)
   unit.set("corner.people", 0)
   unit.set_each("target", 198)
@@ -743,45 +741,42 @@ fn Unit.expect_steady_until(edit self, time: Int) {
   expect flick is none
 }
 
-fn steady_with(settings: [(Str, Int)], from: Int, to: Int) -> Unit {
-  var unit = unit_with(settings)
-  unit.run_until(from)
-  unit.expect_steady_until(to)
-  unit
-}
-
 test "left alone, the unit holds steady through a day of any season" {
-  _ = steady_with([("outdoor.mean", each(-50, 50, 140, 240))], from: 32_400, to: 115_200)
+  var unit = unit_with([("outdoor.mean", each(-50, 50, 140, 240))])
+  unit.run_until(32_400)
+  unit.expect_steady_until(115_200)
 }
 
 test "free cooling holds steady when it takes about as much air as ventilation" {
-  _ = steady_with(
-    [("outdoor.temp", 50), ("lobby.target", 240), ("office.people", 2)],
-    from: 48_600,
-    to: 49_200,
-  )
+  var unit = unit_with([("outdoor.temp", 50), ("lobby.target", 240), ("office.people", 2)])
+  unit.run_until(48_600)
+  unit.expect_steady_until(49_200)
 }
 
 test "the unit holds steady in a frost, with the rooms at different targets" {
-  _ = steady_with(
-    [("outdoor.temp", -82), ("lobby.target", 221), ("meeting.target", 214), ("server.target", 191)],
-    from: 32_400,
-    to: 50_400,
-  )
+  var unit = unit_with([
+    ("outdoor.temp", -82),
+    ("lobby.target", 221),
+    ("meeting.target", 214),
+    ("server.target", 191),
+  ])
+  unit.run_until(32_400)
+  unit.expect_steady_until(50_400)
 }
 
 test "a room at its target doesn't flick between asking and not" {
-  unit = steady_with([("outdoor.temp", 210), ("meeting.target", 180)], from: 39_000, to: 39_600)
+  var unit = unit_with([("outdoor.temp", 210), ("meeting.target", 180)])
+  unit.run_until(39_000)
+  unit.expect_steady_until(39_600)
   expect 217 <= unit.get("server.temp") <= 223
 
-  _ = steady_with(
-    [("outdoor.mean", -60), ("lobby.target", 240), ("corner.people", 2)],
-    from: 53_400,
-    to: 57_000,
-  )
+  unit = unit_with([("outdoor.mean", -60), ("lobby.target", 240), ("corner.people", 2)])
+  unit.run_until(53_400)
+  unit.expect_steady_until(57_000)
 }
 
-fn Unit.set_rooms(edit self, point: Str, values: PerRoom<Int>) {
+// Gives each room its own value, in the rooms' order.
+fn Unit.set_rooms(edit self, point: Str, values: [Int]) {
   for at, room in Room.all { @set("{room.name}.{point}", values[at]) }
 }
 
@@ -793,19 +788,23 @@ test "the outdoor damper holds steady while the return air and the call for cool
 }
 
 test "the outdoor damper holds steady while free cooling is being phased in" {
-  _ = steady_with(
-    [("outdoor.temp", 197), ("lobby.people", 8), ("corner.target", 241), ("server.target", 224)],
-    from: 28_800,
-    to: 34_200,
-  )
+  var unit = unit_with([
+    ("outdoor.temp", 197),
+    ("lobby.people", 8),
+    ("corner.target", 241),
+    ("server.target", 224),
+  ])
+  unit.expect_steady_until(34_200)
 }
 
 test "the outdoor damper holds steady while ventilation gives way to a frost" {
-  _ = steady_with(
-    [("outdoor.temp", -386), ("lobby.people", 31), ("office.people", 44), ("server.people", 45)],
-    from: 28_800,
-    to: 34_200,
-  )
+  var unit = unit_with([
+    ("outdoor.temp", -386),
+    ("lobby.people", 31),
+    ("office.people", 44),
+    ("server.people", 45),
+  ])
+  unit.expect_steady_until(34_200)
 }
 
 test "the heating coil holds steady while the mixed air is just below the supply target" {
@@ -957,8 +956,8 @@ fn Unit.command(edit self, point: Point, extreme: Extreme) {
 fn Unit.expect_rules_hold(self) {
   for point in points.all { _ = @value(point) }
 
-  expect @get("fan.flow") == Room.all.sum(room => @get("{room.name}.flow"))
-  expect @get("fan.speed") == 0 or Room.all.any(room => @get("{room.name}.damper") > 0)
+  expect @get("fan.flow") == @get_each("flow").sum()
+  expect @get("fan.speed") == 0 or @get_each("damper").any(damper => damper > 0)
   expect @get("freeze.temp") > 30 or @get("freeze.trip") > 0
   expect @get("freeze.trip") == 0 or (@get("fan.flow") == 0 and @get("outdoor.damper") == 0)
   expect @get("outdoor.free_cooling") == 0 or @get("outdoor.temp") < @get("return.temp") - 10
@@ -971,7 +970,7 @@ fn Unit.expect_rules_hold(self) {
 fn Unit.play(edit self, step: Step) {
   match step {
     :command(point, extreme) => @command(point, extreme)
-    :shut_every_damper => for room in Room.all { @set("{room.name}.damper", 0) }
+    :shut_every_damper => @set_each("damper", 0)
     :reset => @reset(@get("freeze.trip")) catch :still_cold {}
     :wait(minutes) => @run_minutes(minutes)
   }
