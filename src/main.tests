@@ -6,12 +6,42 @@ import ./unit { Unit }
 
 with scenarios
 
-fn with_server(speed: Int, scenario: fn()) {
-  scenarios.run(main, settings: ["--port", "8090", "--speed", "{speed}"], () => {
+// ## Starting the server
+
+fn run_scene(program: concurrent fn() -> u8, speed: Int, scene: fn()) {
+  scenarios.run(program, settings: ["--port", "8090", "--speed", "{speed}"], () => {
     for client in ["ann", "bo", "cy"] { udp_connect_to(client, 8090) }
-    scenario()
+    scene()
   })
 }
+
+fn with_server(speed: Int, scene: fn()) { run_scene(main, speed, scene) }
+
+// Each datagram takes a while to go out, and the server's other tasks may run meanwhile. On a real
+// socket that happens when there are many reports to send.
+type BusyUdp { report_time: Duration, reply_time: Duration }
+
+BusyUdp is Udp {
+  fn reply(self, socket: net.Socket, to: net.Peer, bytes: [u8]) -> Udp.reply {
+    _ = tasks.sleep(if bytes.starts_with("report ") { @report_time } else { @reply_time })
+    Udp.reply(socket, to, bytes)
+  }
+
+  forward listen, connect, connect_public, write, write_all, send, send_public
+  forward receive, receive_now, reply_all, close
+}
+
+fn with_busy_server(speed: Int, report_time: Duration, reply_time: Duration, scene: fn()) {
+  run_scene(() => with Udp = BusyUdp { report_time, reply_time } { main() }, speed, scene)
+}
+
+// Kills the server, and starts it again with the same flags.
+fn restart() {
+  scenarios.kill()
+  scenarios.start([])
+}
+
+// ## Talking to it
 
 // Sends a datagram, unless it's empty, and returns the next one to arrive, or "" if none does.
 fn send(client: Str, request: [u8], limit: Duration = 200ms) -> Text {
@@ -20,10 +50,38 @@ fn send(client: Str, request: [u8], limit: Duration = 200ms) -> Text {
 
 fn ask(request: [u8]) -> Text { send("ann", request) }
 
+fn listen(client: Str, limit: Duration = 1s) -> Text { send(client, "", limit) }
+
+// Returns the lines that have reached a caller, once no more come.
+fn drain(client: Str) -> List<Text> {
+  var heard = ""
+  loop {
+    datagram = listen(client)
+    if datagram.is_empty() { return heard.lines().map(line => Text(line)) }
+    heard.add(datagram)
+  }
+}
+
+// Sends a request, and returns the lines that arrive, up to and including its reply.
+fn exchange(client: Str, request: Str) -> List<Text> {
+  var heard = send(client, request, 5s)
+  while heard.lines().last() is some(line) and line.starts_with("report ") {
+    heard.add(listen(client, 5s))
+  }
+
+  heard.lines().map(line => Text(line))
+}
+
 fn value_of(label: Str) -> Int {
   reply = ask("read {label}")
   reply.trim().strip_prefix("ok {label}=")?.to_int() else panic("the reply is a reading")
 }
+
+fn advance_to(time: Int, client: Str = "ann") {
+  expect send(client, "advance {time}") == "ok clock.seconds={time} stop=time\n"
+}
+
+// ## Requests
 
 test "points are read by name, and a reply repeats its request's tag" {
   with_server(1, () => {
@@ -228,8 +286,6 @@ test "why tells a satisfied building from one whose fan hasn't started" {
   })
 }
 
-fn listen(client: Str, limit: Duration = 1s) -> Text { send(client, "", limit) }
-
 test "each watcher hears of a move by its own threshold, from its own last report" {
   with_server(1, () => {
     expect send("bo", "watch meeting.people 3") == "ok meeting.people=0 number=1 at=28800\n"
@@ -409,16 +465,6 @@ test "while the clock runs, a move that's undone between two checks isn't report
 
 // ## Advancing
 
-// Returns the lines that have reached a caller, once no more come.
-fn drain(client: Str) -> List<Text> {
-  var heard = ""
-  loop {
-    datagram = listen(client)
-    if datagram.is_empty() { return heard.lines().map(line => Text(line)) }
-    heard.add(datagram)
-  }
-}
-
 test "an advance runs the building to a time, and a repeat goes no further" {
   with_server(0, () => {
     expect ask("advance 32400") == "ok clock.seconds=32400 stop=time\n"
@@ -548,8 +594,7 @@ test "140 advances of a second each give the same reports and readings as one" {
     _ = exchange("ann", "advance 30000 until freeze.trip above 0")
     readings = ask("read")
 
-    scenarios.kill()
-    scenarios.start(["--port", "8090", "--speed", "0"])
+    restart()
     let_in_freezing_air()
     var reports = List<Text>()
     for time in 28_801..=28_940 {
@@ -593,10 +638,6 @@ test "a mark or a rewind is refused for its words, then for a running clock, the
     expect ask("set clock.speed 0") == "ok\n"
     expect ask("rewind").starts_with("error cannot_rewind ")
   })
-}
-
-fn advance_to(time: Int, client: Str = "ann") {
-  expect send(client, "advance {time}") == "ok clock.seconds={time} stop=time\n"
 }
 
 test "two settings can be compared from the same morning, and the first repeats" {
@@ -668,8 +709,7 @@ test "all callers share one mark, until a restart" {
     advance_to(31_000, "bo")
     expect ask("rewind") == "ok clock.seconds=30000\n"
 
-    scenarios.kill()
-    scenarios.start(["--port", "8090", "--speed", "0"])
+    restart()
     expect ask("rewind").starts_with("error cannot_rewind ")
   })
 }
@@ -791,41 +831,6 @@ test "free cooling that has stopped doesn't start again in the same air, but a r
 }
 
 // ## A busy socket
-
-// Each datagram takes a while to go out, and the server's other tasks may run meanwhile. On a real
-// socket that happens when there are many reports to send.
-type BusyUdp { report_time: Duration, reply_time: Duration }
-
-BusyUdp is Udp {
-  fn reply(self, socket: net.Socket, to: net.Peer, bytes: [u8]) -> Udp.reply {
-    _ = tasks.sleep(if bytes.starts_with("report ") { @report_time } else { @reply_time })
-    Udp.reply(socket, to, bytes)
-  }
-
-  forward listen, connect, connect_public, write, write_all, send, send_public
-  forward receive, receive_now, reply_all, close
-}
-
-fn with_busy_server(speed: Int, report_time: Duration, reply_time: Duration, scenario: fn()) {
-  scenarios.run(
-    () => with Udp = BusyUdp { report_time, reply_time } { main() },
-    settings: ["--port", "8090", "--speed", "{speed}"],
-    () => {
-      for client in ["ann", "bo"] { udp_connect_to(client, 8090) }
-      scenario()
-    },
-  )
-}
-
-// Sends a request, and returns the lines that arrive, up to and including its reply.
-fn exchange(client: Str, request: Str) -> List<Text> {
-  var heard = send(client, request, 5s)
-  while heard.lines().last() is some(line) and line.starts_with("report ") {
-    heard.add(send(client, "", 5s))
-  }
-
-  heard.lines().map(line => Text(line))
-}
 
 test "a report from a watch that has ended isn't taken for one from the next" {
   with_busy_server(speed: 1, report_time: 500ms, reply_time: 0ms, () => {
@@ -1124,8 +1129,7 @@ test "a trial goes as the model says, and the same again when it's split up and 
 ) {
   with_server(0, () => {
     first = run_trial(moves, piece: none, pause: 0s)
-    scenarios.kill()
-    scenarios.start(["--port", "8090", "--speed", "0"])
+    restart()
     expect run_trial(moves, piece, pause: 3s) == first
   })
 }

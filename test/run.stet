@@ -16,8 +16,12 @@ fn receive(socket: net.Socket) -> Text {
   bytes.utf8_lossy()
 }
 
-fn ask(socket: net.Socket, request: Str) -> Text {
+fn send(socket: net.Socket, request: Str) {
   if Udp.write(socket, request) is not :sent { panic("the request wasn't sent") }
+}
+
+fn ask(socket: net.Socket, request: Str) -> Text {
+  send(socket, request)
   receive(socket)
 }
 
@@ -30,20 +34,26 @@ fn every_label(client: net.Socket) -> List<Text> {
   ask(client, "read").words().list()[1..].map(reading => Text(reading.cut('=').0))
 }
 
-// Fills the server with 1,000 callers who each watch every point, while it runs at top speed.
-fn try_most_watchers(port: net.Port, client: net.Socket) {
-  labels = every_label(client)
+// Returns 1,000 callers who each watch these points. Only a running clock may put reports among
+// the replies.
+fn watching(port: net.Port, labels: [Text], is_running: Bool = false) -> List<net.Socket> {
   watchers = List.filled_by(1000, _ => connect(port))
   for watcher in watchers {
+    for label in labels { send(watcher, "watch {label} 1") }
     for label in labels {
-      if Udp.write(watcher, "watch {label} 1") is not :sent { panic("the request wasn't sent") }
-    }
-
-    for _ in labels {
-      while receive(watcher).starts_with("report ") {}
+      var reply = receive(watcher)
+      while is_running and reply.starts_with("report ") { reply = receive(watcher) }
+      if not reply.starts_with("ok {label}=") { panic("watching {label} got {reply}") }
     }
   }
 
+  watchers
+}
+
+// Fills the server with 1,000 callers who each watch every point, while it runs at top speed.
+fn try_most_watchers(port: net.Port, client: net.Socket) {
+  labels = every_label(client)
+  watchers = watching(port, labels, is_running: true)
   expect_reply(client, "watch fan.speed 1", "error too_many_watchers ")
   for watcher in watchers {
     if not receive(watcher).starts_with("report ") { panic("a watcher got no report") }
@@ -58,23 +68,6 @@ fn try_most_watchers(port: net.Port, client: net.Socket) {
   }
 
   panic("no place was freed")
-}
-
-// Returns 1,000 callers who each watch these points of a paused server.
-fn watching(port: net.Port, labels: [Text]) -> List<net.Socket> {
-  watchers = List.filled_by(1000, _ => connect(port))
-  for watcher in watchers {
-    for label in labels {
-      if Udp.write(watcher, "watch {label} 1") is not :sent { panic("the request wasn't sent") }
-    }
-
-    for label in labels {
-      reply = receive(watcher)
-      if not reply.starts_with("ok {label}=") { panic("watching {label} got {reply}") }
-    }
-  }
-
-  watchers
 }
 
 // A day's advance with 1,000 watchers has to give way, and leave the server free at once.
