@@ -15,7 +15,7 @@ import ./protocol { Advance, Request }
 import ./state { Delivery, Shared }
 
 const host: Host = "127.0.0.1"
-const tick = 100ms
+pub const tick = 100ms
 
 // An advance stops after working for this long, so that other callers get their turn.
 const max_advance_work = 1s
