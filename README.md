@@ -1,6 +1,8 @@
 # Office air handler
 
-A simulated ventilation unit, served over UDP, for trying building controls against. Five rooms compete for one fan's air, through a made-up day of weather and occupancy. The unit runs itself, and you can read its points, change its targets, override its equipment and watch for changes.
+This is a simulated ventilation unit for people who program building controls, and need rooms that respond believably to their commands. Five rooms compete for one fan's air, through a made-up day of weather and occupancy. The unit runs itself, and chooses between outdoor air, cooling and reheating.
+
+You talk to it in lines of text over UDP. Each sensor, target, damper and valve is a named *point*, such as `meeting.temp`. You can read points, override them, watch them for changes, and ask which room is driving the unit.
 
     outdoor air ─▶ mixing ─▶ heating ─▶ freeze ─▶ cooling ─▶ fan ─┬▶ damper ─▶ reheat ─▶ lobby ─┐
                      ▲        coil      sensor     coil           └▶ …  and four more rooms    ─┤
@@ -8,31 +10,14 @@ A simulated ventilation unit, served over UDP, for trying building controls agai
 
 ## Running it
 
+Build the server, and start it with its clock paused, so that you get the same numbers as are shown here.
+
     stet build
-    tmp/main --port 4780 --speed 60
+    tmp/main --port 4780 --speed 0
 
-It listens on 127.0.0.1, and starts a new building at 08:00 each time, so no override, watch, mark or freeze trip outlasts a restart. `--speed` is the simulated seconds in each real one, from 0 (paused) to 3600, and is 1 by default. In another terminal, with bash:
+It prints `ready`, and listens on 127.0.0.1 only. It starts a new building at 08:00 each time, so no override, watch, mark or freeze trip outlasts a restart. `--speed` is the simulated seconds in each real one, from 0 (paused) to 3600, and is 1 by default.
 
-    exec 3<>/dev/udp/127.0.0.1/4780
-    hear() { dd bs=64k count=1 status=none <&3; }
-    ask() { echo "$*" >&3; hear; }
-
-    ask set meeting.people 20
-    sleep 10
-    ask why                       # ok room=meeting reason=fresh_air demand=67, or so
-
-    ask watch freeze.trip 1       # ok freeze.trip=0 number=1 at=29400, or so
-    ask set outdoor.damper 100
-    ask set outdoor.temp -250
-    hear                          # report freeze.trip=1 number=2 at=29420, or so
-    ask unwatch freeze.trip
-    ask release outdoor.damper
-    sleep 1
-    ask reset 1                   # ok
-
-## A trial that repeats
-
-Start a new server paused, with `tmp/main --port 4780 --speed 0`, and this gives the same numbers every time. An advance's reports come before its reply, so `advance` here listens until it has that, and asks again if it's `busy`.
+In another terminal, paste these helpers into bash. `ask` sends a request and prints the reply. `advance` runs the building to a given time, and prints any reports that come before its reply.
 
     exec 3<>/dev/udp/127.0.0.1/4780
     hear() { dd bs=64k count=1 status=none <&3; }
@@ -42,6 +27,28 @@ Start a new server paused, with `tmp/main --port 4780 --speed 0`, and this gives
       while [[ $heard == report* ]]; do echo "$heard"; heard=$(hear); done
       if [[ $heard == *stop=busy ]]; then advance "$@"; else echo "$heard"; fi
     }
+
+### Crowding a room
+
+Times are in seconds since midnight, so this runs to 09:00, marks that moment, and puts 20 people in the meeting room for a quarter of an hour. Each comment shows the reply.
+
+    advance 32400                        # ok clock.seconds=32400 stop=time
+    ask mark                             # ok clock.seconds=32400
+    ask set meeting.people 20            # ok
+    advance 33300                        # ok clock.seconds=33300 stop=time
+    ask read meeting.co2 meeting.temp    # ok meeting.co2=917 meeting.temp=229
+    ask why                              # ok room=meeting reason=fresh_air demand=73
+
+The room has reached 917 ppm of CO₂ and 22.9 °C, and its call for fresh air now drives the unit. To compare a smaller meeting on the same morning, go back to the mark.
+
+    ask rewind                           # ok clock.seconds=32400
+    ask set meeting.people 8             # ok
+    advance 33300                        # ok clock.seconds=33300 stop=time
+    ask read meeting.co2 meeting.temp    # ok meeting.co2=753 meeting.temp=225
+
+### Watching a freeze trip
+
+Stop the server with Ctrl-C, and start it again as before. This forces the outdoor damper open at -25 °C, and watches the freeze sensor fall, five degrees at a time, until the unit trips and shuts down.
 
     ask watch freeze.temp 50                    # ok freeze.temp=220 number=1 at=28800
     ask set outdoor.damper 100                  # ok
@@ -56,19 +63,9 @@ Start a new server paused, with `tmp/main --port 4780 --speed 0`, and this gives
     advance 36000                               # ok clock.seconds=36000 stop=time
     ask read freeze.trip                        # ok freeze.trip=2
 
-## Going back to a marked moment
+The reset works once the sensor has warmed to 7 °C, but the damper is still forced open, so the unit trips a second time.
 
-To compare two settings from the same morning, mark it and rewind. On a new paused server, with `ask` and `advance` as above:
-
-    advance 32400                        # ok clock.seconds=32400 stop=time
-    ask mark                             # ok clock.seconds=32400
-    ask set meeting.people 20            # ok
-    advance 33300                        # ok clock.seconds=33300 stop=time
-    ask read meeting.co2 meeting.temp    # ok meeting.co2=917 meeting.temp=229
-    ask rewind                           # ok clock.seconds=32400
-    ask set meeting.people 8             # ok
-    advance 33300                        # ok clock.seconds=33300 stop=time
-    ask read meeting.co2 meeting.temp    # ok meeting.co2=753 meeting.temp=225
+To let the building run by itself, at a minute each second, send `ask set clock.speed 60`. Reports then arrive as things change, and `hear` prints the next one.
 
 ## Requests
 
@@ -81,7 +78,7 @@ A request is one datagram of ASCII words, of up to 4,096 bytes. The reply is one
 | `set POINT VALUE` | Overrides a point, for all callers, until it's released |
 | `release POINT` | Gives a point back to the simulation, or a target back to its default |
 | `overrides` | Lists what has been set |
-| `why` | Names the room that asks the most of the unit, its `reason` (`cooling`, `heating` or `fresh_air`) and its `demand`. With `room=none`, the reason is `satisfied`, `fan_stopped` or `freeze_trip` |
+| `why` | Names the room that asks the most of the unit and so sets the fan, its `reason` (`cooling`, `heating` or `fresh_air`) and its `demand`. With `room=none`, the reason is `satisfied`, `fan_stopped` or `freeze_trip` |
 | `reset TRIP` | Clears the freeze trip whose number is in `freeze.trip`, once `freeze.temp` reads 7 °C |
 | `watch POINT THRESHOLD` | Gives the value, and then sends `report name=value number=N at=T` whenever it has moved by the threshold since its last report. The threshold is in the point's own unit, so for a temperature, 5 is half a degree. T is the `clock.seconds` at which the value was read |
 | `unwatch POINT` | Ends a watch |
@@ -90,11 +87,15 @@ A request is one datagram of ASCII words, of up to 4,096 bytes. The reply is one
 | `mark` | While the clock is paused, remembers the building as it is, and gives `clock.seconds` |
 | `rewind` | While the clock is paused, takes the clock, rooms, thermostats, equipment and overrides back to the mark, and gives the marked `clock.seconds` |
 
+### Advancing and rewinding
+
 An advance runs as fast as it can, and no other request is carried out meanwhile. Its reply is `ok clock.seconds=N stop=WHY`, with the first of these that applies: `until`, which is also tried before the first second; `time`, also for a TIME that's past; or `busy`, when it has worked for a real second. Send it again to go on from there. A freeze trip stops it only if `until` says so.
 
 There's one mark, for all callers, and it lasts until the next `mark` or a restart, however often you rewind, and even if the clock runs meanwhile. Watches aren't part of it. They carry on from their last reports, so after a rewind `at` can go back while `number` goes on. Both requests are refused with `clock_running` unless the clock is paused, and a rewind with `cannot_rewind` if nothing is marked.
 
 A rewind never ends a freeze trip. During one it's refused with `cannot_rewind`, unless the mark was made during that same trip, so reset the trip first. A rewind to a mark that was made during a trip brings that trip back, with its number, even if you've reset it since, and you then have to reset it again. A new trip always gets a new number, so a trial that tripped as 1 trips as 2 when it's run again. Read `freeze.trip` before you reset.
+
+### Watches
 
 A watch belongs to the address and port that asked for it, and lasts five real minutes, so send it again every minute or two. That repeats its last report, with that report's time, which is also how to recover a lost one. A caller that restarts on the same port inherits its watches, and their last reports, so `unwatch` first for a fresh one. At most 1,000 callers can have watches at once, and more get `too_many_watchers`. Reports that are due together share a datagram, a line each. A caller's replies and reports are sent in the order that they're made, so no report is sent before its watch's first reply, or after the reply that ends it.
 
@@ -152,37 +153,76 @@ Left alone, the equipment, the rooms' demands and `outdoor.free_cooling` hold st
 
 ## What's proved, and what's tested
 
-These are proved whatever callers send, except where a part is said to be only tested. The numbers are those of the rules in NOTES.md.
+The compiler proves the statements in the lists below, whatever callers send. Everything else is only tested, on examples and on generated inputs. That includes how the rooms warm, cool and go stale, the weather and the people, how fast things move, which sensor each point shows, parsing requests, the text of replies, and keeping time while the clock runs. It's also only tested that the unit holds steady.
 
-1. **The fan.** `fan.speed` is 0 whenever every room's damper reads 0.
-2. **Freeze trips.** `freeze.temp` never reads 3 °C or less without a trip. During one, the fan is off, the outdoor damper and cooling valve are shut, and the heating valve is open. While the server runs, a trip ends only by a reset that names it, once the sensor reads 7 °C. Each new trip gets a new number, though a rewind can bring back the trip that was marked. Which air the sensor feels is only tested.
-3. **Outdoor air.** `outdoor.free_cooling` is 1 only if a room that isn't shut off asks for cooling and `outdoor.temp` is over a degree below `return.temp`. While it's 1, the unit never asks for so much outdoor air that the mix would be colder than `supply.target`. While it's 0, the unit asks for no more than ventilation needs. Unless it's overridden or there's a trip, the damper moves toward what the unit asks for.
-4. **Watches.** A new watch begins from its point's value, with the threshold that was asked for, and `unwatch` ends it. Each time that a watch is checked, it reports to its own caller exactly when its point has moved by the threshold since its last report. The report has the point's value, the time and the next number. While paused, watches are checked after each second of an advance and each set, release, reset or rewind. It's only tested that a check reaches every watcher, when the other checks happen, how long a watch lasts, that it carries on after a rewind, and that reports are sent in order with the replies.
-5. **Sharing the air.** A room's flow reads 0 if its damper is shut or the fan is off. At the same fan speed, opening one damper lessens the air of every other room that has any, though its reading may round to the same. How much each room gets is only tested.
-6. **`why`.** The room that it names has the greatest `ROOM.demand`, with ties settled as NOTES.md says, and sets the fan speed that the unit asks for. It names no room exactly when there's a trip, the fan is stopped or every demand is 0, and tells those apart.
-7. **Refusals.** A refused request changes nothing. A well-formed request is refused only for a read-only point, a value out of range, a reset that's early or names another trip, a watch from a 1,001st watcher, an advance, mark or rewind while the clock runs, an advance to more than 86,400 ahead, or a rewind that has no mark or would end a trip. Only callers who have a watch count as watchers. The ranges themselves are only tested.
-8. **A room that's shut off.** While its damper is set to 0 and reads 0, its `ROOM.demand` is 0, `why` doesn't name it, and the unit treats it as asking for nothing.
-9. **A room that's past its target.** One that reads half a degree or more below its target asks for no cooling, and one that reads that much above asks for no heat. That a room does ask for the cooling or heat that it needs, and settles at its target, is only tested.
-10. **Repeating a trial.** While paused, waiting changes no reading. What the building does in a second of an advance doesn't depend on which advance runs it, the real time, who is watching or the mark.
-11. **A paused clock.** Only an advance or a rewind moves it. An advance moves it a second at a time, never past TIME or a second that meets the `until`, and stops for the first reason that applies. It's only tested that an advance keeps going until then, and when it counts as `busy`.
-12. **Rewinding.** A rewind puts the clock, rooms, thermostats, equipment and overrides back exactly as they were marked, so every point reads as it did then, and the clock is still paused.
-13. **Marking.** A mark remembers the building, changes nothing else and brings no report. No other request changes the mark, and nor does time.
-14. **Holding steady.** This is only tested, through whole days and for drawn weather, targets, people and limits.
-15. **The coils.** In any one second, where the unit sends one coil's valve doesn't depend on where the other's is. It heats only mixed air that's below `supply.target` and cools only mixed air that's above, and opens a valve further only while that coil alone falls short. It's only tested what each coil alone does to the air, that a valve opens enough, and that it closes again when it's doing too much.
-16. **The return air.** While any room's damper is open, just the rooms whose dampers are open have a share in the return air, whether or not the fan runs. How the shares are mixed, and that they're even while no air moves, is only tested.
+`stet prove --thorough` checks the proofs, and `stet test --thorough --scripts` runs the tests.
 
-The proofs of 10, 12 and 13 cover one request or one second. It's only tested that a whole trial repeats, on a new server or after a rewind, and that marking changes none of its readings or reports. After a rewind, a trial that trips and resets repeats only if it resets the new trip's number. With the old number the unit stays tripped, and the rooms' readings differ.
+### The equipment is protected
 
-Also proved:
-- An override lasts until its own point is set or released, or until a rewind. The fan, a damper or a valve moves toward it every second, unless rule 1 or 2 outranks it, and any other point shows it at once.
-- A room at its CO₂ limit asks for all the fresh air that it can, unless it's shut off.
-- Unless it's overridden, a room's reheat valve moves toward the heat that the room asks for. So it moves toward shut in a room that's shut off, or half a degree too warm.
-- While the fan is stopped without a trip, the outdoor damper and both coils move toward shut, unless they're overridden.
+- The fan is stopped whenever every room's damper reads 0.
+- The freeze sensor never reads 3 °C or less without a trip. During a trip the fan is off, the outdoor damper and the cooling valve are shut, and the heating valve is open.
+- While the server runs, a trip ends only by a reset that names it, once the sensor reads 7 °C. Each new trip gets a new number.
+- While the fan is stopped without a trip, the outdoor damper and both coils move toward shut, unless you override them.
 
-The rest is only tested. That includes the temperatures and stale air, the weather and the people, how fast things move, which sensor each point shows, parsing requests, the text of replies, and keeping time while the clock runs.
+Which air the freeze sensor feels is only tested.
 
-Some things are checked as the server runs, and not proved: that the simulation's numbers are finite, that its temperatures are from -100 to 200 °C, and that the mark has seen no more trips than the building has. If a check failed, the server would stop, or leave that request unanswered. Tests run days of the worst weather and crowds without that happening.
+### Outdoor air and the coils are used only when they help
+
+- The unit chooses outdoor air for cooling only if a room that isn't shut off asks for cooling, and that air is over a degree cooler than the return air. It then never asks for so much that the mix would be colder than `supply.target`. Otherwise it asks for no more than ventilation needs.
+- The outdoor damper moves toward what the unit asks for, unless it's overridden or there's a trip.
+- The unit heats only mixed air that's below `supply.target`, and cools only mixed air that's above. It opens a valve further only while that coil alone falls short.
+- In any one second, where the unit sends one coil's valve doesn't depend on where the other's is.
+
+It's only tested what each coil does to the air, that its valve opens enough, and that it closes again when it's doing too much.
+
+### The rooms share one fan
+
+- A room gets no air if its damper is shut or the fan is off. At the same fan speed, opening one damper takes air from every other room that has any, though a reading may round to the same.
+- While any room's damper is open, air returns from just the rooms whose dampers are open.
+- A room that's shut off asks for nothing. Any other asks for all the fresh air that it can once it's at its CO₂ limit.
+- No room asks for cooling when it reads half a degree or more below its target, or for heat when it reads that much above. Its reheat valve moves toward the heat that it asks for, unless that's overridden.
+- `why` names the room with the greatest demand, and that room sets the fan speed that the unit asks for. It names no room exactly when there's a trip, the fan is stopped or every demand is 0.
+
+It's only tested how much air each room gets, how the return air is mixed, and that a room does ask for the cooling or heat that it needs, and settles at its target.
+
+### Requests do what they say
+
+- A refused request changes nothing.
+- A well-formed request is refused only for a read-only point, a value out of range, a reset that's early or names another trip, a 1,001st watcher, a running clock, an advance of over a day, or a rewind that has no mark or would end a trip.
+- An override lasts until its own point is set or released, or until a rewind. The fan, a damper or a valve moves toward it every second, unless a trip or shut dampers forbid that, and any other point shows it at once.
+- A new watch begins from its point's value, and `unwatch` ends it. Each time that it's checked, it reports to its own caller exactly when the point has moved by the threshold since its last report.
+- While the clock is paused, watches are checked after each second of an advance, and after each set, release, reset or rewind.
+
+The points' ranges are only tested. So is the rest of watching: that a check reaches every watcher, when the other checks happen, how long a watch lasts, that it carries on after a rewind, and the order of reports and replies.
+
+### You control the clock
+
+- While the clock is paused, waiting changes no reading, and only an advance or a rewind moves it.
+- An advance never goes past its TIME, or past a second that meets its `until`. What the building does in each second doesn't depend on which advance runs it, the real time, who is watching or the mark.
+- A mark remembers the building and changes nothing else, and only another mark replaces it. A rewind makes every point read just as it did then, and leaves the clock paused.
+
+Those proofs each cover one request or one second. It's only tested that an advance keeps going until it has a reason to stop, when it counts as `busy`, and that a whole trial repeats, on a new server or after a rewind, whether or not you mark along the way.
+
+### Checked as it runs
+
+Three things are checked as the server runs, and not proved: that the simulation's numbers are finite, that its temperatures are from -100 to 200 °C, and that the mark has seen no more trips than the building has. If a check failed, the server would stop, or leave that request unanswered. Tests run days of the worst weather and crowds without that happening.
 
 ## The source
 
-main.stet has the socket and the clock, protocol.stet the text, and state.stet carries out requests, with watches.stet and overrides.stet. pace.stet turns real time into simulated seconds, and outbox.stet gathers an advance's reports into datagrams. unit.stet is the simulation. Each second, thermostat.stet says what each room asks for, control.stet and intake.stet plan, equipment.stet moves within its interlocks, and ducts.stet, air.stet and space.stet do the physics. building.stet and weather.stet are the made-up world. unit_rules.stet and ducts_rules.stet hold only proofs.
+The code is in src/. NOTES.md has the rules that must always hold, and the finer ones that this page leaves out.
+
+| Files | What they do |
+|-|-|
+| main.stet | Has the socket and the real clock |
+| protocol.stet, points.stet, refusal.stet | Give the text of requests and replies, the points and the errors |
+| state.stet | Holds what callers share. Its parts are state_requests.stet, state_clock.stet and state_watchers.stet |
+| watches.stet, overrides.stet | Keep one caller's watches, and the values that have been set |
+| pace.stet, outbox.stet | Turn real time into simulated seconds, and gather an advance's reports into datagrams |
+| unit.stet | Runs the simulation, a second at a time. Its parts are unit_control.stet and unit_air.stet |
+| thermostat.stet, control.stet, intake.stet | Say what each room asks for, plan the unit's answer, and choose its outdoor air and hold that steady |
+| equipment.stet | Moves the fan, dampers and valves within their interlocks |
+| ducts.stet, air.stet, space.stet, measures.stet | Do the physics, and turn it into readings |
+| building.stet, weather.stet | Make up the world |
+| state_rules.stet, unit_rules.stet, ducts_rules.stet | Hold proofs and the terms that claims use, none of which runs in the server |
+
+Each .tests file tests the file beside it. main.tests and those in src/scenes/ run the whole server on a simulated network and clock, and test/run.stet tries the built one on real sockets.
