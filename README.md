@@ -153,11 +153,11 @@ Left alone, the equipment, the rooms' demands and `outdoor.free_cooling` hold st
 
 ## What's proved, and what's tested
 
-The compiler proves the statements in the lists below, whatever callers send. Everything else is only tested, on examples and on generated inputs. That includes how the rooms warm, cool and go stale, the weather and the people, how fast things move, which sensor each point shows, parsing requests, the text of replies, and keeping time while the clock runs. It's also only tested that the unit holds steady.
+The compiler proves the statements in the lists below, whatever callers send. Take everything else as only tested, on examples and on generated inputs. That includes how the rooms warm, cool and go stale, the weather and the people, how fast things move, which sensor each point shows, parsing requests, the text of replies, and keeping time while the clock runs. It's also only tested that the unit holds steady.
 
 `stet prove --thorough` checks the proofs, and `stet test --thorough --scripts` runs the tests.
 
-### The equipment is protected
+### The fan and freeze trips
 
 - The fan is stopped whenever every room's damper reads 0.
 - The freeze sensor never reads 3 °C or less without a trip. During a trip the fan is off, the outdoor damper and the cooling valve are shut, and the heating valve is open.
@@ -166,7 +166,7 @@ The compiler proves the statements in the lists below, whatever callers send. Ev
 
 Which air the freeze sensor feels is only tested.
 
-### Outdoor air and the coils are used only when they help
+### Outdoor air and the coils
 
 - The unit chooses outdoor air for cooling only if a room that isn't shut off asks for cooling, and that air is over a degree cooler than the return air. It then never asks for so much that the mix would be colder than `supply.target`. Otherwise it asks for no more than ventilation needs.
 - The outdoor damper moves toward what the unit asks for, unless it's overridden or there's a trip.
@@ -175,7 +175,7 @@ Which air the freeze sensor feels is only tested.
 
 It's only tested what each coil does to the air, that its valve opens enough, and that it closes again when it's doing too much.
 
-### The rooms share one fan
+### The rooms
 
 - A room gets no air if its damper is shut or the fan is off. At the same fan speed, opening one damper takes air from every other room that has any, though a reading may round to the same.
 - While any room's damper is open, air returns from just the rooms whose dampers are open.
@@ -185,7 +185,7 @@ It's only tested what each coil does to the air, that its valve opens enough, an
 
 It's only tested how much air each room gets, how the return air is mixed, and that a room does ask for the cooling or heat that it needs, and settles at its target.
 
-### Requests do what they say
+### Requests and watches
 
 - A refused request changes nothing.
 - A well-formed request is refused only for a read-only point, a value out of range, a reset that's early or names another trip, a 1,001st watcher, a running clock, an advance of over a day, or a rewind that has no mark or would end a trip.
@@ -195,7 +195,7 @@ It's only tested how much air each room gets, how the return air is mixed, and t
 
 The points' ranges are only tested. So is the rest of watching: that a check reaches every watcher, when the other checks happen, how long a watch lasts, that it carries on after a rewind, and the order of reports and replies.
 
-### You control the clock
+### The clock and the mark
 
 - While the clock is paused, waiting changes no reading, and only an advance or a rewind moves it.
 - An advance never goes past its TIME, or past a second that meets its `until`. What the building does in each second doesn't depend on which advance runs it, the real time, who is watching or the mark.
